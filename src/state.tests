@@ -1,0 +1,16 @@
+// These tests break each rule in `State.rules` on purpose. The routes never do, so nothing else
+// would notice if a rule were weakened or removed.
+import ./samples
+
+fn is_allowed(before: State, user_id: Str, role: Role, make_edit: fn(edit State)) -> Bool {
+  var after = copy before, tx = saved_state.fake_tx(user_id, Moment.epoch(), role.rank)
+  make_edit(edit after)
+  saved_state.run_rules(before, after, edit tx)
+  tx.broken_rule is none
+}
+
+test "only staff change the plan" {
+  role = each(Role.all)
+  allowed = is_allowed(State {}, "ann", role, state => state.set_plan("1", samples.plan()))
+  expect allowed == (role != :student)
+}
