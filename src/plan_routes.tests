@@ -1,11 +1,11 @@
 import json
 import server/scenarios { anonymous, kill, start }
 import ./samples
-import ./scenes { log_in, with_server }
+import ./scenes { logged_in, with_server }
 
 test "the latest plan is in force, and outlasts a crash" with scenarios {
   with_server(() => {
-    head = log_in("head")
+    head = logged_in("head")
     expect head.get("/plan").text_at("error") == "no_plan"
     expect head.put("/plan", json.encode(samples.plan())).status() == 200
     longer = json.encode(Plan { ..samples.plan(), max_questions: 30 })

@@ -1,12 +1,24 @@
 // Steps that the scenes share. A scene runs the real server on a simulated network, disk and clock.
-import server/scenarios { TestClient, anonymous, as_user }
+import json
+import server/scenarios { Reply, TestClient, anonymous, as_user }
 import ./main
 
 pub fn with_server(scene: fn()) {
   scenarios.run(main.main, settings: ["ADMIN_NAME=head", "ADMIN_PASSWORD=head password"], scene)
 }
 
-pub fn log_in(name: Str) -> TestClient {
+pub fn logged_in(name: Str) -> TestClient {
   as_user(name)
     .with_login(anonymous().post("/login", "name={name}&password={name}+password", :form))
+}
+
+pub fn try_enrolling(staff: TestClient, name: Str, role: Str) -> Reply {
+  person = json.object().put("name", name).put("password", "{name} password").put("role", role)
+  staff.post("/people", person.finish())
+}
+
+// Returns the new person, signed in.
+pub fn enrolled(staff: TestClient, name: Str, role: Str = "student") -> TestClient {
+  expect try_enrolling(staff, name, role).status() == 201
+  logged_in(name)
 }
