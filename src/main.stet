@@ -11,11 +11,13 @@ import server/saved_state
 import ./access { Role }
 import ./accounts
 import ./plan_routes
+import ./question_routes
 import ./state { database }
 
 fn add_routes(edit router: http.Router<Text>) {
   accounts.add_routes(edit router)
   plan_routes.add_routes(edit router)
+  question_routes.add_routes(edit router)
   router.health("/healthz", () => true)
 }
 

@@ -2,6 +2,9 @@
 import json
 import server/scenarios { Reply, TestClient, anonymous, as_user }
 import ./main
+import ./plan { Plan }
+import ./question { Question }
+import ./samples
 
 pub fn with_server(scene: fn()) {
   scenarios.run(main.main, settings: ["ADMIN_NAME=head", "ADMIN_PASSWORD=head password"], scene)
@@ -21,4 +24,15 @@ pub fn try_enrolling(staff: TestClient, name: Str, role: Str) -> Reply {
 pub fn enrolled(staff: TestClient, name: Str, role: Str = "student") -> TestClient {
   expect try_enrolling(staff, name, role).status() == 201
   logged_in(name)
+}
+
+// Returns the admin, who has set this plan.
+pub fn school(plan: Plan = samples.plan()) -> TestClient {
+  head = logged_in("head")
+  expect head.put("/plan", json.encode(plan)).status() == 200
+  head
+}
+
+pub fn upload(staff: TestClient, questions: List<Question>) -> Reply {
+  staff.post("/questions", json.object().put("questions", questions).finish())
 }

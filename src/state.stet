@@ -1,12 +1,17 @@
 // The stored data, and the rules that every change to it has to follow.
+part bank
+
 import error
 import server/saved_state { Tx }
 import server/store
 import ./access { Role }
 import ./plan { Plan }
+import ./question { Question }
 
 pub type State {
   plans: store.Table<Text, Plan> = store.Table(),  // by id, so the last one is in force
+  pub readonly questions: store.Table<Text, BankEntry> = store.Table(),
+  wordings: store.Table<Text, Text> = store.Table(),  // a question's id, by fingerprint
 }
 
 pub State is store.Tables
@@ -17,11 +22,18 @@ pub State is saved_state.Stored {
   keeps_members = true
 
   fn rules(before: State, after: State, edit tx: Tx) {
-    State { plans } = after  // A new table won't compile until it's listed here.
+    // A new table won't compile until it's listed here.
+    State { plans, questions, wordings } = after
     is_staff = tx.role >= Role.teacher.rank
 
     staff_set_plan = plans.all_changes(before.plans, (_, _, _) => is_staff)
     tx.guard_rule("only staff change the plan", staff_set_plan)
+
+    staff_set_questions = questions.all_changes(before.questions, (_, _, _) => is_staff)
+    tx.guard_rule("only staff change the questions", staff_set_questions)
+
+    wordings_stay = wordings.all_old_rows(before.wordings, _ => false)
+    tx.guard_rule("a wording never passes to another question", wordings_stay)
   }
 }
 

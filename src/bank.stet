@@ -1,0 +1,55 @@
+// The questions that staff have supplied.
+part of state
+
+// Every answer looks through the whole bank for the next question.
+const max_bank_size = 10_000
+
+// `revision` goes up whenever the question is edited.
+pub data BankEntry { question: Question, revision: Int = 1, is_retired: Bool = false }
+
+pub fn State.add_question(edit self, id: Str, take question: Question) {
+  if @questions.size() >= max_bank_size {
+    fail error.conflict("the bank holds {max_bank_size} questions at most", code: "bank_full")
+  }
+
+  @check_skill(question.skill)
+  @reserve_wording(id, question)
+  @questions.insert(id, BankEntry { question })
+}
+
+// An edited question keeps its id, so those who met it before the edit don't meet it again.
+pub fn State.edit_question(edit self, id: Str, take question: Question) {
+  entry = error.found(@questions.get(id))
+  if question == entry.question { return }
+  if question.skill != entry.question.skill { @check_skill(question.skill) }
+
+  @reserve_wording(id, question)
+  @questions.put(id, BankEntry { ..entry, question, revision: entry.revision + 1 })
+}
+
+pub fn State.set_retired(edit self, id: Str, is_retired: Bool) {
+  if not @questions.update(id, entry => { entry.is_retired = is_retired }) {
+    fail error.not_found()
+  }
+}
+
+fn State.check_skill(self, name: Str) {
+  if not @plan().skills.any(skill => skill.name == name) {
+    fail error.bad_request("the plan has no such skill", code: "unknown_skill")
+  }
+}
+
+// A wording stays with its question for good, even after an edit. Under a second id, it could be
+// put to a student who has already met it.
+fn State.reserve_wording(edit self, id: Str, question: Question) {
+  fingerprint = question.fingerprint()
+  match @wordings.get(fingerprint) {
+    none => @wordings.insert(fingerprint, id)
+    some(owner) => if owner != id {
+      fail error.conflict(
+        "another question has, or once had, this wording",
+        code: "duplicate_question",
+      )
+    }
+  }
+}

@@ -1,0 +1,32 @@
+// A multiple-choice question, as staff write it.
+import codec
+import json { Json }
+import sha256
+import unicode
+import ./plan { are_distinct, Level, Name }
+
+pub type Prompt = Text where not it.is_blank() and it.size <= 8_000, "must have 1 to 8,000 bytes"
+pub type Choice = Text where not it.is_blank() and it.size <= 500, "must have 1 to 500 bytes"
+
+// `answer` is the position of the right choice, from 0.
+pub data Question {
+  skill: Name,
+  prompt: Prompt,
+  choices: List<Choice>,
+  answer: Size,
+  difficulty: Level,
+}
+  where 2 <= choices.size <= 10, "needs 2 to 10 choices",
+    are_distinct(choices), "has the same choice twice",
+    answer < choices.size, "needs an answer that is the position of a choice, from 0"
+
+pub Question is Json
+
+// Two questions have the same fingerprint if a student would take them for the same one: they
+// differ only in case, in spacing or in the order of their choices.
+pub fn Question.fingerprint(self) -> Text {
+  lines = [plain(@prompt)] + @choices.map(choice => plain(choice)).sorted()
+  codec.hex(sha256.sha256(lines.join("\n")))
+}
+
+fn plain(text: Str) -> Text { unicode.name_key(unicode.words(text).join(" ")) }
