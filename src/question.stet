@@ -3,6 +3,7 @@ import codec
 import json { Json }
 import sha256
 import unicode
+import ./ability { Rating }
 import ./plan { are_distinct, Level, Name }
 
 pub type Prompt = Text where not it.is_blank() and it.size <= 8_000, "must have 1 to 8,000 bytes"
@@ -21,6 +22,10 @@ pub data Question {
     answer < choices.size, "needs an answer that is the position of a choice, from 0"
 
 pub Question is Json
+
+pub fn Question.rating(self) -> Rating {
+  Rating { difficulty: @difficulty, choice_count: @choices.size }
+}
 
 // Two questions have the same fingerprint if a student would take them for the same one: they
 // differ only in case, in spacing or in the order of their choices.
