@@ -1,5 +1,6 @@
 // One student's sitting of the test, from its first question to its outcome.
 import error
+import json { Json }
 import server/store
 import ./ability { Belief, Estimate, Outcome, Rating }
 import ./plan { Logits, Name, Plan }
@@ -24,6 +25,16 @@ pub type Shortfall = reached_max_questions | no_questions_left | minimum_not_met
 
 // A class is a position in the plan's list.
 pub type Status = asking(Asked) | placed(Size) | needs_teacher(Shortfall)
+
+// A status as the API names it.
+pub type Progress = in_progress | placed | needs_teacher
+pub Progress is Json
+
+pub table Status.progress(self) -> Progress {
+  :asking(_)        => :in_progress
+  :placed(_)        => :placed
+  :needs_teacher(_) => :needs_teacher
+}
 
 // It keeps the plan that it began under, so a new plan doesn't move anyone's goalposts.
 pub type Attempt {
@@ -80,6 +91,14 @@ pub fn Attempt.answer(edit self, question_id: Str, choice: Size, source: Questio
 }
 
 pub fn Attempt.outcomes(self) -> List<Outcome> { @answers.map(answer => answer.outcome) }
+
+pub fn Attempt.current_question(self) -> Asked? {
+  if @status is :asking(asked) { asked } else { none }
+}
+
+pub fn Attempt.class_name(self) -> Text? {
+  if @status is :placed(class) { @plan.classes[class] } else { none }
+}
 
 // The stopping rule.
 fn next_status(

@@ -13,11 +13,13 @@ import ./accounts
 import ./plan_routes
 import ./question_routes
 import ./state { database }
+import ./student_routes
 
 fn add_routes(edit router: http.Router<Text>) {
   accounts.add_routes(edit router)
   plan_routes.add_routes(edit router)
   question_routes.add_routes(edit router)
+  student_routes.add_routes(edit router)
   router.health("/healthz", () => true)
 }
 

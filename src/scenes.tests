@@ -36,3 +36,31 @@ pub fn school(plan: Plan = samples.plan()) -> TestClient {
 pub fn upload(staff: TestClient, questions: List<Question>) -> Reply {
   staff.post("/questions", json.object().put("questions", questions).finish())
 }
+
+// Returns the admin, who has set this plan and filled the bank.
+pub fn stocked_school(per_skill: Int = 50, plan: Plan = samples.plan()) -> TestClient {
+  head = school(plan)
+  expect upload(head, samples.bank(per_skill)).status() == 201
+  head
+}
+
+// Answers the question that `shown` has.
+pub fn respond(student: TestClient, shown: Reply, choice: Int) -> Reply {
+  body = json.object().put("question_id", shown.text_at("question.id")).put("choice", choice)
+  student.post("/me/tests/{shown.text_at("id")}/answers", body.finish())
+}
+
+pub data Sitting { id: Text, prompts: List<Text>, last: Reply }
+
+// Takes a test to its end, as a student who knows exactly the questions that are below `level`.
+pub fn sit(student: TestClient, level: F64) -> Sitting {
+  var shown = student.post("/me/tests", ""), prompts = List<Text>()
+  while shown.text_at("status") == "in_progress" {
+    prompt = shown.text_at("question.prompt")
+    difficulty = prompt.cut(' ').0.to_float() else panic("a sample's prompt begins with a number")
+    shown = respond(student, shown, if difficulty < level { 1 } else { 0 })
+    prompts.push(prompt)
+  }
+
+  Sitting { id: shown.text_at("id"), prompts, last: shown }
+}

@@ -1,0 +1,78 @@
+// Puts questions from the bank to students, and remembers who has met which.
+part of state
+
+pub data AttemptIndexes { student: store.Index<Text>, in_progress: store.Index<Text> }
+
+pub AttemptIndexes is store.Indexes<Text, Attempt> {
+  fn add_keys(edit self, _id: Text, attempt: Attempt) {
+    @student.add(attempt.student)
+    if attempt.status is :asking(_) { @in_progress.add_unique(attempt.student) }
+  }
+}
+
+// A test isn't begun unless it can reach every minimum, since its questions would be used up for
+// nothing.
+pub fn State.start_attempt(edit self, id: Str, student: Str, now: Moment) -> Attempt {
+  plan = @plan()
+  candidates = @candidates_for(student)
+  for skill in plan.skills {
+    if candidates.count(candidate => candidate.skill == skill.name) < skill.minimum {
+      fail error.conflict(
+        "there aren't enough questions that you haven't met",
+        code: "not_enough_questions",
+      )
+    }
+  }
+
+  attempt = Attempt.start(
+    student,
+    plan,
+    now,
+    (asked, level) => @next_question(student, plan, asked, level),
+  ) else panic("every skill has a question")
+
+  @attempts.insert(id, attempt)
+  @record_asking(id, attempt)
+  attempt
+}
+
+pub fn State.answer(edit self, id: Str, student: Str, question_id: Str, choice: Size) -> Attempt {
+  var attempt = access.own_attempt(student, @attempts.get(id))
+  plan = copy attempt.plan
+  attempt.answer(question_id, choice, (asked, level) => @next_question(student, plan, asked, level))
+  @attempts.put(id, attempt)
+  @record_asking(id, attempt)
+  attempt
+}
+
+fn State.next_question(self, student: Str, plan: Plan, asked: [Name], level: Logits) -> Asked? {
+  chosen = try selection.next_question(plan, asked, F64(level), @candidates_for(student))
+  entry = @questions.get(chosen.id) else panic("candidates come from the bank")
+  Asked { id: chosen.id, revision: entry.revision, question: entry.question }
+}
+
+fn State.candidates_for(self, student: Str) -> List<Candidate> {
+  var uses = Map<Text, Int>()
+  for row in @recently_asked.all() { uses.increment(row.value()) }
+
+  var candidates = List<Candidate>()
+  for row in @questions.all() {
+    (id, entry) = (row.key(), row.value())
+    if entry.is_retired or @met.has((student, id)) { continue }
+
+    (skill, rating) = (entry.question.skill, entry.question.rating())
+    candidates.push(Candidate { id, skill, rating, recent_uses: uses.get(id) else 0 })
+  }
+
+  candidates
+}
+
+// A question counts as met once it's shown, whether or not it's ever answered.
+fn State.record_asking(edit self, id: Str, attempt: Attempt) {
+  :asking(asked) = attempt.status else return
+  @met.insert((attempt.student, asked.id), id)
+
+  @asked_count += 1
+  @recently_asked.put(@asked_count, asked.id)
+  @recently_asked.remove(@asked_count - selection.recent_window)
+}
