@@ -30,8 +30,7 @@ pub State is saved_state.Stored {
 
   fn rules(before: State, after: State, edit tx: Tx) {
     // A new table won't compile until it's listed here.
-    State { plans, questions, wordings, attempts: _, met: _, recently_asked: _, asked_count: _ } =
-      after
+    State { plans, questions, wordings, attempts, met, recently_asked: _, asked_count: _ } = after
     is_staff = tx.role >= Role.teacher.rank
 
     staff_set_plan = plans.all_changes(before.plans, (_, _, _) => is_staff)
@@ -42,7 +41,42 @@ pub State is saved_state.Stored {
 
     wordings_stay = wordings.all_old_rows(before.wordings, _ => false)
     tx.guard_rule("a wording never passes to another question", wordings_stay)
+
+    only_new_questions = attempts.all_changes(before.attempts, (id, was, now) => {
+      attempt = now else return true
+      question_id = newly_shown(was, attempt) else return true
+      key = (attempt.student, question_id)
+      not before.met.has(key) and met.get(key) == id
+    })
+
+    tx.guard_rule("a student is shown only a question that they haven't met", only_new_questions)
+
+    meetings_stay = met.all_old_rows(before.met, _ => false)
+    tx.guard_rule("a question that was met is never forgotten", meetings_stay)
+
+    answers_stay = attempts.all_changes(before.attempts, (_, was, now) => {
+      earlier = was else return true
+      later = now else return false
+      later.student == earlier.student
+        and later.plan == earlier.plan
+        and later.answers.first_items(earlier.answers.size) == earlier.answers
+    })
+
+    tx.guard_rule("a test keeps its student, its plan and its answers", answers_stay)
+
+    students_answer =
+      attempts.all_changes(before.attempts, (_, _, now) => now?.student == tx.user_id)
+    tx.guard_rule("only its student takes a test", students_answer)
   }
+}
+
+// Returns the question that a change has put before the student, if it has.
+fn newly_shown(was: Attempt?, now: Attempt) -> Text? {
+  :asking(asked) = now.status else return none
+  is_still_waiting = was is some(earlier)
+    and earlier.status == now.status
+    and earlier.answers.size == now.answers.size
+  if is_still_waiting { none } else { asked.id }
 }
 
 pub fn State.plan(self) -> Plan {

@@ -20,21 +20,102 @@ test "only staff change the plan" {
   expect allowed == (role != :student)
 }
 
-fn with_one_question() -> State {
+fn stocked() -> State {
   var state = State {}
   state.set_plan("1", samples.plan())
   state.add_question("q", samples.question("grammar", 0))
+  for number, question in samples.bank(5) { state.add_question("q{number}", question) }
   state
 }
 
 test "only staff change the questions" {
   role = each(Role.all)
-  allowed = is_allowed(with_one_question(), "ann", role, state => state.set_retired("q", true))
+  allowed = is_allowed(stocked(), "ann", role, state => state.set_retired("q", true))
   expect allowed == (role != :student)
 }
 
 test "a wording never passes to another question" {
-  (before, wording) = (with_one_question(), samples.question("grammar", 0).fingerprint())
+  (before, wording) = (stocked(), samples.question("grammar", 0).fingerprint())
   expect not is_allowed(before, "tom", :admin, state => state.wordings.remove(wording))
   expect not is_allowed(before, "tom", :admin, state => state.wordings.put(wording, "other"))
+}
+
+fn State.attempt(self, id: Str) -> Attempt { @attempts.get(id) else panic("the test made it") }
+
+fn State.asked(self, id: Str) -> Asked {
+  @attempt(id).current_question() else panic("it's in progress")
+}
+
+// Ann has answered one question of the test "t".
+fn under_way() -> State {
+  var state = stocked()
+  _ = state.start_attempt("t", "ann", Moment.epoch())
+  _ = state.answer("t", "ann", state.asked("t").id, 1)
+  state
+}
+
+// Answers the current question of "t", and follows it with `next`, which isn't recorded as met.
+fn State.follow_with(edit self, next: Asked) {
+  var attempt = @attempt("t")
+  attempt.answer(@asked("t").id, 0, (_, _) => some(next))
+  @attempts.put("t", attempt)
+}
+
+test "a student is shown only a question that they haven't met" {
+  before = under_way()
+  current = before.asked("t")
+  first = Asked { ..current, id: before.attempt("t").answers[0].question_id }
+  fresh = Asked { ..current, id: "fresh" }
+  expect not is_allowed(
+    before,
+    "ann",
+    :student,
+    state => state.follow_with(each(first, current, fresh)),
+  )
+  expect is_allowed(before, "ann", :student, state => {
+    state.follow_with(fresh)
+    state.met.insert(("ann", "fresh"), "t")
+  })
+}
+
+test "a question that was met is never forgotten" {
+  before = under_way()
+  expect not is_allowed(
+    before,
+    "tom",
+    :admin,
+    state => state.met.remove(("ann", before.asked("t").id)),
+  )
+}
+
+test "a test keeps its answers" {
+  before = under_way()
+  expect not is_allowed(before, "ann", :student, state => state.attempts.remove("t"))
+  expect not is_allowed(before, "ann", :student, state => {
+    state.attempts.remove("t")
+    _ = state.start_attempt("t", "ann", Moment.epoch())
+  })
+}
+
+test "only its student takes a test" {
+  before = under_way()
+  (user, role) = each(("ann", Role.student), ("bo", Role.student), ("tom", Role.admin))
+  allowed = is_allowed(before, user, role, state => {
+    _ = state.answer("t", "ann", before.asked("t").id, 0)
+  })
+
+  expect allowed == (user == "ann")
+}
+
+test "a retired question isn't asked, and a use is forgotten after 500 others" {
+  var state = stocked()
+  for student in 0..501 {
+    _ = state.start_attempt("t{student}", "s{student}", Moment.epoch())
+  }
+
+  expect state.candidates_for("ann").sum(candidate => candidate.recent_uses) == 500
+
+  state.set_retired("q", true)
+  expect state.candidates_for("ann").map(candidate => candidate.id)
+    == List.filled_by(10, i => "q{i}")
 }
