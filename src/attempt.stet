@@ -23,17 +23,41 @@ pub data Answer {
 // Why a test ended without a class.
 pub type Shortfall = reached_max_questions | no_questions_left | minimum_not_met
 
+pub type Note = Text where it.size <= 2_000
+pub data Ruling { teacher_id: Text, at: Moment, note: Note }
+
 // A class is a position in the plan's list.
-pub type Status = asking(Asked) | placed(Size) | needs_teacher(Shortfall)
+pub type Status =
+  | asking(Asked)
+  | placed(Size)
+  | needs_teacher(Shortfall)
+  | placed_by_teacher(Size, Ruling)
+  | canceled(Ruling)
+
+pub fn Status.class(self) -> Size? {
+  match self {
+    :placed(class) | :placed_by_teacher(class, _) => class
+    :asking(_) | :needs_teacher(_) | :canceled(_) => none
+  }
+}
+
+pub fn Status.ruling(self) -> Ruling? {
+  match self {
+    :placed_by_teacher(_, ruling) | :canceled(ruling) => ruling
+    :asking(_) | :placed(_) | :needs_teacher(_) => none
+  }
+}
 
 // A status as the API names it.
-pub type Progress = in_progress | placed | needs_teacher
+pub type Progress = in_progress | placed | needs_teacher | canceled
 pub Progress is Json
 
 pub table Status.progress(self) -> Progress {
-  :asking(_)        => :in_progress
-  :placed(_)        => :placed
-  :needs_teacher(_) => :needs_teacher
+  :asking(_)               => :in_progress
+  :placed(_)               => :placed
+  :needs_teacher(_)        => :needs_teacher
+  :placed_by_teacher(_, _) => :placed
+  :canceled(_)             => :canceled
 }
 
 // It keeps the plan that it began under, so a new plan doesn't move anyone's goalposts.
@@ -96,8 +120,45 @@ pub fn Attempt.current_question(self) -> Asked? {
   if @status is :asking(asked) { asked } else { none }
 }
 
-pub fn Attempt.class_name(self) -> Text? {
-  if @status is :placed(class) { @plan.classes[class] } else { none }
+pub fn Attempt.class_name(self) -> Text? { @plan.classes[try @status.class()] }
+
+// A teacher may decide any finished test, even one that has a class, but is held to the minimums.
+pub fn Attempt.place(edit self, class_name: Str, take ruling: Ruling) {
+  match @status {
+    :asking(_) => fail error.conflict("this test hasn't ended", code: "test_in_progress")
+    :canceled(_) => fail error.conflict("this test was canceled", code: "test_canceled")
+    :placed(_) | :needs_teacher(_) | :placed_by_teacher(_, _) => {}
+  }
+
+  if not covers_every_skill(@plan, @answers) {
+    fail error.conflict(
+      "a skill hasn't had its minimum number of questions",
+      code: "minimum_not_met",
+    )
+  }
+
+  class = @plan.classes.find_where(name => name == class_name)
+    else fail error.bad_request("this test's plan has no such class", code: "unknown_class")
+
+  @status = :placed_by_teacher(class, ruling)
+}
+
+pub fn Attempt.cancel(edit self, take ruling: Ruling) {
+  if @status is :canceled(_) {
+    fail error.conflict("this test was canceled", code: "test_canceled")
+  }
+
+  @status = :canceled(ruling)
+}
+
+// A close call is worth a teacher's look, and stops being one once a teacher has ruled on it.
+pub fn Attempt.is_close_call(self) -> Bool {
+  match @status {
+    :needs_teacher(_) => true
+    :placed(_) =>
+      @plan.boundaries.any(boundary => (@estimate.level - boundary).abs() < @plan.close_margin)
+    :asking(_) | :placed_by_teacher(_, _) | :canceled(_) => false
+  }
 }
 
 // The stopping rule.

@@ -12,6 +12,7 @@ import ./access { Role }
 import ./accounts
 import ./plan_routes
 import ./question_routes
+import ./review_routes
 import ./state { database }
 import ./student_routes
 
@@ -20,6 +21,7 @@ fn add_routes(edit router: http.Router<Text>) {
   plan_routes.add_routes(edit router)
   question_routes.add_routes(edit router)
   student_routes.add_routes(edit router)
+  review_routes.add_routes(edit router)
   router.health("/healthz", () => true)
 }
 

@@ -8,6 +8,7 @@ pub type Level = Logits where -6 <= it <= 6
 
 pub type Name = Text where not it.is_blank() and it.size <= 80, "must have 1 to 80 bytes"
 pub type QuestionCount = Int where 1 <= it <= 200
+pub type Margin = Logits where 0 <= it <= 6
 pub type UseCount = Int where it >= 1
 pub type RequiredConfidence = Int where 51 <= it <= 99
 
@@ -20,7 +21,8 @@ pub data Plan {
   boundaries: List<Level>,
   max_questions: QuestionCount = 40,
   confidence_percent: RequiredConfidence = 90,
-  rest_after: UseCount = 5,  // how many recent uses make a question overused
+  rest_after: UseCount = 5,     // how many recent uses make a question overused
+  close_margin: Margin = 0.75,  // how near to a boundary a placement is a close call
 }
   where 1 <= skills.size <= 20, "needs 1 to 20 skills",
     are_distinct(skills.map(skill => skill.name)), "names a skill twice",

@@ -1,12 +1,19 @@
 // Puts questions from the bank to students, and remembers who has met which.
 part of state
 
-pub data AttemptIndexes { student: store.Index<Text>, in_progress: store.Index<Text> }
+pub data AttemptIndexes {
+  student: store.Index<Text>,
+  in_progress: store.Index<Text>,
+  close_call: store.Index<Int>,  // 0 if the student is waiting for a class, and otherwise 1
+}
 
 pub AttemptIndexes is store.Indexes<Text, Attempt> {
   fn add_keys(edit self, _id: Text, attempt: Attempt) {
     @student.add(attempt.student)
     if attempt.status is :asking(_) { @in_progress.add_unique(attempt.student) }
+    if attempt.is_close_call() {
+      @close_call.add(if attempt.status is :placed(_) { 1 } else { 0 })
+    }
   }
 }
 
@@ -42,6 +49,20 @@ pub fn State.answer(edit self, id: Str, student: Str, question_id: Str, choice: 
   attempt.answer(question_id, choice, (asked, level) => @next_question(student, plan, asked, level))
   @attempts.put(id, attempt)
   @record_asking(id, attempt)
+  attempt
+}
+
+pub fn State.place(edit self, id: Str, class_name: Str, ruling: Ruling) -> Attempt {
+  var attempt = error.found(@attempts.get(id))
+  attempt.place(class_name, ruling)
+  @attempts.put(id, attempt)
+  attempt
+}
+
+pub fn State.cancel(edit self, id: Str, ruling: Ruling) -> Attempt {
+  var attempt = error.found(@attempts.get(id))
+  attempt.cancel(ruling)
+  @attempts.put(id, attempt)
   attempt
 }
 

@@ -5,7 +5,7 @@ import error
 import server/saved_state { Tx }
 import server/store
 import ./access { Role }
-import ./attempt { Asked, Attempt }
+import ./attempt { Asked, Attempt, Ruling }
 import ./plan { Logits, Name, Plan }
 import ./question { Question }
 import ./selection { Candidate }
@@ -64,9 +64,17 @@ pub State is saved_state.Stored {
 
     tx.guard_rule("a test keeps its student, its plan and its answers", answers_stay)
 
-    students_answer =
-      attempts.all_changes(before.attempts, (_, _, now) => now?.student == tx.user_id)
-    tx.guard_rule("only its student takes a test", students_answer)
+    by_right_person = attempts.all_changes(before.attempts, (_, was, now) => {
+      attempt = now else return true
+      match attempt.status.ruling() {
+        some(ruling) =>
+          is_staff and ruling.teacher_id == tx.user_id and was?.answers == attempt.answers
+        none =>
+          attempt.student == tx.user_id and (was is none or was?.status.progress() == :in_progress)
+      }
+    })
+
+    tx.guard_rule("only its student takes a test, and only staff rule on it", by_right_person)
   }
 }
 

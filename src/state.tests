@@ -107,6 +107,13 @@ test "only its student takes a test" {
   expect allowed == (user == "ann")
 }
 
+test "only staff rule on a test, and in their own name" {
+  (user, role) = each(("ann", Role.student), ("tom", Role.teacher))
+  ruling = Ruling { teacher_id: each("ann", "tom"), at: Moment.epoch(), note: "" }
+  allowed = is_allowed(under_way(), user, role, state => { _ = state.cancel("t", ruling) })
+  expect allowed == (user == "tom" and ruling.teacher_id == "tom")
+}
+
 test "a retired question isn't asked, and a use is forgotten after 500 others" {
   var state = stocked()
   for student in 0..501 {

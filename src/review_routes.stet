@@ -1,0 +1,145 @@
+// Staff look into tests, and decide the close calls.
+import error
+import json { Json }
+import server/http { Request, Response, Staff }
+import server/members
+import server/store
+import server/verbs { Verbs }
+import ./attempt { Attempt, Note, Progress, Ruling, Shortfall }
+import ./paging { Page, Wanted }
+import ./plan { Logits }
+import ./state { database }
+
+pub fn add_routes(edit router: http.Router<Text>) {
+  router.read("GET /tests", list)
+  router.read("GET /people/:id/tests", list_for_student)
+  router.read("GET /close-calls", list_close_calls)
+  router.read("GET /tests/:id", show)
+  router.write("POST /tests/:id/placement", place)
+  router.write("POST /tests/:id/cancellation", cancel)
+}
+
+data Summary {
+  id: Text,
+  student_id: Text,
+  student_name: Text,
+  started: Moment,
+  status: Progress,
+  class: Text?,
+  shortfall: Shortfall?,
+  ruling: Ruling?,
+  is_close_call: Bool,
+  level: Logits,
+  uncertainty: Logits,
+  chances: List<Chance>,
+  skills: List<SkillScore>,
+}
+
+Summary is Json { writes_null = true }
+
+data Chance { class: Text, percent: Int }
+data SkillScore { skill: Text, minimum: Int, answered: Int, right: Int }
+
+fn summary(people: members.Members, id: Str, attempt: Attempt) -> Summary {
+  student = people.get(attempt.student) else panic("accounts are never removed")
+  Summary {
+    id,
+    student_id: student.id,
+    student_name: student.name,
+    started: attempt.started,
+    status: attempt.status.progress(),
+    class: attempt.class_name(),
+    shortfall: if attempt.status is :needs_teacher(shortfall) { shortfall } else { none },
+    ruling: attempt.status.ruling(),
+    is_close_call: attempt.is_close_call(),
+    level: attempt.estimate.level,
+    uncertainty: attempt.estimate.uncertainty,
+    chances: List.filled_by(attempt.plan.classes.size, i => {
+      Chance { class: attempt.plan.classes[i], percent: attempt.estimate.class_percents[i] }
+    }),
+    skills: attempt.plan.skills.map(skill => {
+      answers = attempt.answers.filter(answer => answer.skill == skill.name)
+      right = answers.count(answer => answer.outcome.is_right)
+      SkillScore { skill: skill.name, minimum: skill.minimum, answered: answers.size, right }
+    }),
+  }
+}
+
+// Accounts are looked up after the tests were read, so that every student is among them.
+fn summaries(page: store.Page<(Text, Attempt)>) -> Page<Summary> {
+  people = database.members()
+  Page { items: page.items.map(((id, attempt)) => summary(people, id, attempt)), next: page.next }
+}
+
+fn row(id: Str, attempt: Attempt) -> (Text, Attempt)? { (id, attempt) }
+
+fn list(_: Staff<Text>, request: Request, wanted: Wanted) -> Page<Summary> {
+  summaries(
+    database.read(
+      request,
+      state => state.attempts.all().reversed().page(wanted.from, wanted.limit, row),
+    )
+  )
+}
+
+fn list_for_student(_: Staff<Text>, request: Request, id: Str, wanted: Wanted) -> Page<Summary> {
+  _ = error.found(database.members().get(id))
+  summaries(database.read(request, state => {
+    state.attempts
+      .all_with_key(it => it.student, id)
+      .reversed()
+      .page(wanted.from, wanted.limit, row)
+  }))
+}
+
+// Students who are waiting for a class come first, and then the oldest tests.
+fn list_close_calls(_: Staff<Text>, request: Request, wanted: Wanted) -> Page<Summary> {
+  summaries(database.read(request, state => {
+    state.attempts.all_by(it => it.close_call).page(wanted.from, wanted.limit, row)
+  }))
+}
+
+data Details is Json { test: Summary, answers: List<AnswerView> }
+
+data AnswerView {
+  question_id: Text,
+  skill: Text,
+  difficulty: Logits,
+  choice: Int,
+  is_right: Bool,
+  level: Logits,
+  uncertainty: Logits,
+}
+
+fn show(_: Staff<Text>, request: Request, id: Str) -> Details {
+  attempt = database.read(request, state => error.found(state.attempts.get(id)))
+  answers = attempt.answers.map(answer => AnswerView {
+    question_id: answer.question_id,
+    skill: answer.skill,
+    difficulty: answer.outcome.rating.difficulty,
+    choice: answer.choice,
+    is_right: answer.outcome.is_right,
+    level: answer.level,
+    uncertainty: answer.uncertainty,
+  })
+
+  Details { test: summary(database.members(), id, attempt), answers }
+}
+
+data Placement is Json { class: Text, note: Note = "" }
+
+fn place(caller: Staff<Text>, request: Request, id: Str, placement: Placement) -> Response {
+  database.write(request, caller, (state, tx) => {
+    ruling = Ruling { teacher_id: tx.user_id, at: tx.now, note: placement.note }
+    http.json_of(200, summary(tx.members, id, state.place(id, placement.class, ruling)))
+  })
+}
+
+data Cancellation is Json { note: Note = "" }
+
+fn cancel(caller: Staff<Text>, request: Request, id: Str, cancellation: Cancellation) -> Response {
+  database.write(request, caller, (state, tx) => {
+    ruling = Ruling { teacher_id: tx.user_id, at: tx.now, note: cancellation.note }
+    http.json_of(200, summary(tx.members, id, state.cancel(id, ruling)))
+  })
+}

@@ -1,0 +1,90 @@
+import server/scenarios { Reply, TestClient }
+import ./plan { Plan }
+import ./samples
+import ./scenes { enrolled, respond, sit, stocked_school, with_server }
+
+fn placed_in(staff: TestClient, id: Str, class: Str) -> Reply {
+  staff.post(
+    "/tests/{id}/placement",
+    json.object().put("class", class).put("note", "we talked").finish(),
+  )
+}
+
+test "close calls are listed, waiting students first, until a teacher decides them" with scenarios {
+  with_server(() => {
+    head = stocked_school(plan: Plan { ..samples.plan(), close_margin: 1.5 })
+    (tom, di) = (enrolled(head, "tom", "teacher"), enrolled(head, "di"))
+    near = sit(enrolled(head, "bo"), 0.4)
+    clear = sit(enrolled(head, "ann"), -6.0)
+    unsure = sit(di, 1.8)
+
+    calls = tom.get("/close-calls")
+    expect calls.int_at("items.size") == 2 and tom.get("/tests").int_at("items.size") == 3
+    expect calls.text_at("items.0.student_name") == "di"
+    expect calls.text_at("items.0.shortfall") == "reached_max_questions"
+    expect calls.text_at("items.1.id") == near.id and calls.text_at("items.1.class") == "B"
+
+    expect placed_in(di, unsure.id, "C").status() == 403
+    expect placed_in(tom, unsure.id, "D").text_at("error") == "unknown_class"
+    expect placed_in(tom, unsure.id, "C").text_at("ruling.note") == "we talked"
+    seen = di.get("/me/tests/{unsure.id}")
+    expect seen.text_at("class") == "C" and not seen.contains("we talked")
+
+    expect placed_in(tom, near.id, "B").status() == 200
+    expect tom.get("/close-calls").int_at("items.size") == 0
+    expect placed_in(tom, clear.id, "B").text_at("class") == "B"
+  })
+}
+
+test "staff see the estimate after each answer" with scenarios {
+  with_server(() => {
+    head = stocked_school()
+    ann = enrolled(head, "ann")
+    shown = respond(ann, respond(ann, ann.post("/me/tests", ""), 1), 2)
+
+    details = head.get("/tests/{shown.text_at("id")}")
+    expect details.json_at("answers.0.is_right") == "true"
+      and details.int_at("answers.1.choice") == 2
+    expect details.json_at("answers.0.level") != details.json_at("answers.1.level")
+    expect details.json_at("answers.1.level") == details.json_at("test.level")
+    expect details.json_at("test.skills.1")
+      == `{"skill":"reading","minimum":2,"answered":1,"right":0}`
+
+    history = head.get("/people/{details.text_at("test.student_id")}/tests")
+    expect history.json_at("items") == "[{details.json_at("test")}]"
+  })
+}
+
+test "not even a teacher can place a student whose test missed a minimum" with scenarios {
+  with_server(() => {
+    head = stocked_school(per_skill: 3)
+    ann = enrolled(head, "ann")
+    id = ann.post("/me/tests", "").text_at("id")
+    expect placed_in(head, id, "A").text_at("error") == "test_in_progress"
+
+    bank = head.get("/questions")
+    for reading in [1, 3] {
+      path = "/questions/{bank.text_at("items.{reading}.id")}/retirement"
+      expect head.put(path, `{"is_retired":true}`).status() == 200
+    }
+
+    expect sit(ann, -6.0).last.text_at("status") == "needs_teacher"
+    expect head.get("/close-calls").text_at("items.0.shortfall") == "minimum_not_met"
+    expect placed_in(head, id, "A").text_at("error") == "minimum_not_met"
+
+    expect head.post("/tests/{id}/cancellation", "\{}").text_at("status") == "canceled"
+    expect head.get("/close-calls").int_at("items.size") == 0
+  })
+}
+
+test "a canceled test's unanswered question isn't shown again" with scenarios {
+  with_server(() => {
+    head = stocked_school()
+    ann = enrolled(head, "ann")
+    shown = ann.post("/me/tests", "")
+    expect head.post("/tests/{shown.text_at("id")}/cancellation", "\{}").status() == 200
+    expect respond(ann, shown, 1).text_at("error") == "test_ended"
+    expect placed_in(head, shown.text_at("id"), "A").text_at("error") == "test_canceled"
+    expect not sit(ann, 0.0).prompts.has(shown.text_at("question.prompt"))
+  })
+}
