@@ -94,6 +94,15 @@ pub fn Belief.estimate(self, plan: Plan) -> Estimate {
   }
 }
 
+// The chance of a right answer to one of the questions that went into this belief, judged from the
+// others alone. With its own answer left in, a question would always seem to fit better than it
+// does.
+pub fn Belief.chance_from_others(self, outcome: Outcome) -> F64 {
+  var others = copy self
+  others.reweigh(level => 1.0 / outcome.likelihood(level))
+  others.average(level => outcome.rating.right_chance(level))
+}
+
 pub fn to_logits(x: F64) -> Logits {
   Logits.from_float(x, :half_even) else panic("a level is a small, finite number")
 }

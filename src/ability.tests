@@ -54,3 +54,12 @@ test "a question reveals most when it's near the student's level and hard to gue
   expect Rating { difficulty: each(-2, 3), choice_count: 4 }.information(1.0) < near
   expect Rating { difficulty: 1, choice_count: 2 }.information(1.0) < near
 }
+
+test "a question's own answer has no say in what was expected of it" (
+  others: List<Outcome>,
+  own: Outcome,
+) {
+  chance = Belief(samples.plan(), others + [own]).chance_from_others(own)
+  expected = Belief(samples.plan(), others).average(level => own.rating.right_chance(level))
+  expect (chance - expected).abs() < 1e-9
+}

@@ -25,11 +25,28 @@ pub fn State.edit_question(edit self, id: Str, take question: Question) {
 
   @reserve_wording(id, question)
   @questions.put(id, BankEntry { ..entry, question, revision: entry.revision + 1 })
+  @tallies.remove(id)
 }
 
 pub fn State.set_retired(edit self, id: Str, is_retired: Bool) {
   if not @questions.update(id, entry => { entry.is_retired = is_retired }) {
     fail error.not_found()
+  }
+}
+
+pub fn State.tally(self, id: Str) -> Tally { @tallies.get(id) else Tally {} }
+
+// This waits for the end of a test, when the student's level is best known. An answer to a question
+// that has been edited since says nothing about the new revision.
+fn State.tally_answers(edit self, attempt: Attempt) {
+  belief = Belief(attempt.plan, attempt.outcomes())
+  for answer in attempt.answers {
+    entry = @questions.get(answer.question_id) else panic("questions are never removed")
+    if entry.revision != answer.revision { continue }
+
+    var tally = @tally(answer.question_id)
+    tally.add(answer.outcome.is_right, belief.chance_from_others(answer.outcome))
+    @tallies.put(answer.question_id, tally)
   }
 }
 

@@ -3,13 +3,16 @@ import error
 import json { Json }
 import server/http { Request, Response, Staff }
 import server/verbs { Verbs }
+import ./fit { Verdict }
 import ./paging { Page, Wanted }
+import ./plan { Level }
 import ./question { Question }
-import ./state { database, State }
+import ./state { BankEntry, database, State }
 
 pub fn add_routes(edit router: http.Router<Text>) {
   router.read("GET /questions", list)
   router.read("GET /questions/:id", show)
+  router.read("GET /misfits", list_misfits)
   router.write("PUT /questions/:id/retirement", set_retired)
 
   router.with(http.Options { max_body: 2_000_000, cpu: 1s }, group => {
@@ -21,16 +24,49 @@ pub fn add_routes(edit router: http.Router<Text>) {
   })
 }
 
-data QuestionView is Json { id: Text, question: Question, revision: Int, is_retired: Bool }
+data QuestionView is Json {
+  id: Text,
+  question: Question,
+  revision: Int,
+  is_retired: Bool,
+  fit: Fit,
+}
+
+data Fit {
+  verdict: Verdict,
+  answered: Int,
+  right: Int,
+  expected_right: Tenths,
+  suggested_difficulty: Level?,
+}
+
+Fit is Json { writes_null = true }
+
+type Tenths = Decimal(1)
 
 fn view(state: State, id: Str) -> QuestionView {
-  entry = error.found(state.questions.get(id))
-  QuestionView {
-    id,
-    question: entry.question,
-    revision: entry.revision,
-    is_retired: entry.is_retired,
+  BankEntry { question, revision, is_retired } = error.found(state.questions.get(id))
+  tally = state.tally(id)
+  fit = Fit {
+    verdict: tally.verdict(question.rating()),
+    answered: tally.answered,
+    right: tally.right,
+    expected_right: Tenths.from_float(tally.expected_right, :half_even)
+      else panic("it's at most a count"),
+    suggested_difficulty: tally.suggested_difficulty(question.rating()),
   }
+
+  QuestionView { id, question, revision, is_retired, fit }
+}
+
+// The questions in use that behave differently from their ratings.
+fn list_misfits(_: Staff<Text>, request: Request, wanted: Wanted) -> Page<QuestionView> {
+  database.read(request, state => {
+    Page.of(state.questions.all().page(wanted.from, wanted.limit, (id, entry) => {
+      is_misfit = state.tally(id).verdict(entry.question.rating()).is_misfit()
+      if is_misfit and not entry.is_retired { some(view(state, id)) } else { none }
+    }))
+  })
 }
 
 fn list(_: Staff<Text>, request: Request, wanted: Wanted) -> Page<QuestionView> {

@@ -1,6 +1,7 @@
 import server/scenarios
+import ./plan { Plan }
 import ./samples
-import ./scenes { enrolled, school, upload, with_server }
+import ./scenes { enrolled, school, sit, upload, with_server }
 
 test "a batch is added whole or not at all, and only staff see it" with scenarios {
   with_server(() => {
@@ -37,5 +38,32 @@ test "a question can't come back under a new id, even once it's reworded or reti
     other = upload(head, [samples.question("grammar", 1)]).text_at("ids.0")
     expect head.put("/questions/{other}", json.encode(original)).status() == 409
     expect head.put("/questions/{id}", json.encode(original)).json_at("is_retired") == "true"
+  })
+}
+
+test "a question that everyone fails is flagged, and starts afresh when it's corrected"
+    with scenarios {
+  with_server(() => {
+    head = school(Plan { ..samples.plan(), max_questions: 5 })
+    miskeyed = Question { ..samples.question("grammar", -3), answer: 2 }
+    sound = [
+      samples.question("grammar", 0),
+      samples.question("grammar", 1),
+      samples.question("reading", 0),
+      samples.question("reading", 1),
+    ]
+    id = upload(head, [miskeyed] + sound).text_at("ids.0")
+    for i in 0..20 {
+      expect head.get("/misfits").int_at("items.size") == 0
+      _ = sit(enrolled(head, "s{i}"), 0.5)
+    }
+
+    flagged = head.get("/misfits")
+    expect flagged.text_at("items.0.id") == id
+      and flagged.text_at("items.0.fit.verdict") == "harder_than_rated"
+    expect flagged.int_at("items.0.fit.answered") == 20 and flagged.int_at("items.0.fit.right") == 0
+
+    corrected = head.put("/questions/{id}", json.encode(Question { ..miskeyed, answer: 1 }))
+    expect corrected.int_at("fit.answered") == 0 and not head.get("/misfits").contains(id)
   })
 }

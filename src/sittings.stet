@@ -49,6 +49,7 @@ pub fn State.answer(edit self, id: Str, student: Str, question_id: Str, choice: 
   attempt.answer(question_id, choice, (asked, level) => @next_question(student, plan, asked, level))
   @attempts.put(id, attempt)
   @record_asking(id, attempt)
+  if attempt.status is not :asking(_) { @tally_answers(attempt) }
   attempt
 }
 

@@ -4,8 +4,10 @@ part bank, sittings
 import error
 import server/saved_state { Tx }
 import server/store
+import ./ability { Belief }
 import ./access { Role }
 import ./attempt { Asked, Attempt, Ruling }
+import ./fit { Tally }
 import ./plan { Logits, Name, Plan }
 import ./question { Question }
 import ./selection { Candidate }
@@ -14,6 +16,7 @@ pub type State {
   plans: store.Table<Text, Plan> = store.Table(),  // by id, so the last one is in force
   pub readonly questions: store.Table<Text, BankEntry> = store.Table(),
   wordings: store.Table<Text, Text> = store.Table(),  // a question's id, by fingerprint
+  tallies: store.Table<Text, Tally> = store.Table(),  // by question, for its latest revision
   pub readonly attempts: store.Table<Text, Attempt, store.InMemory, AttemptIndexes> = store.Table(),
   // the attempt's id, by student and question
   met: store.Table<(Text, Text), Text> = store.Table(),
@@ -30,7 +33,17 @@ pub State is saved_state.Stored {
 
   fn rules(before: State, after: State, edit tx: Tx) {
     // A new table won't compile until it's listed here.
-    State { plans, questions, wordings, attempts, met, recently_asked: _, asked_count: _ } = after
+    State {
+      plans,
+      questions,
+      wordings,
+      tallies: _,
+      attempts,
+      met,
+      recently_asked: _,
+      asked_count: _,
+    } = after
+
     is_staff = tx.role >= Role.teacher.rank
 
     staff_set_plan = plans.all_changes(before.plans, (_, _, _) => is_staff)

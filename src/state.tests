@@ -126,3 +126,11 @@ test "a retired question isn't asked, and a use is forgotten after 500 others" {
   expect state.candidates_for("ann").map(candidate => candidate.id)
     == List.filled_by(10, i => "q{i}")
 }
+
+test "an answer to a question that has since been edited isn't tallied" {
+  var state = under_way()
+  (edited, unedited) = (state.attempt("t").answers[0].question_id, state.asked("t").id)
+  state.edit_question(edited, samples.question("grammar", 3, 99))
+  while state.attempt("t").status is :asking(asked) { _ = state.answer("t", "ann", asked.id, 1) }
+  expect state.tally(edited).answered == 0 and state.tally(unedited).answered == 1
+}
