@@ -134,3 +134,6 @@ test "an answer to a question that has since been edited isn't tallied" {
   while state.attempt("t").status is :asking(asked) { _ = state.answer("t", "ann", asked.id, 1) }
   expect state.tally(edited).answered == 0 and state.tally(unedited).answered == 1
 }
+
+// For other files' tests, which can't build a State.
+pub fn empty() -> State { State {} }
