@@ -1,7 +1,12 @@
 // The whole server under races, faults and generated requests.
+import json
 import tasks
-import server/scenarios { Reply, TestClient }
-import ./scenes { enrolled, respond, stocked_school, with_server }
+import server/access_test { Customer }
+import server/request_search
+import server/scenarios { Reply, TestClient, as_user }
+import ./samples
+import ./scenes { enrolled, logged_in, respond, sit, stocked_school, upload, with_server }
+import ./plan { Plan }
 
 test "of several requests at once, one begins the test and one answers its question"
     with scenarios {
@@ -41,4 +46,46 @@ test "whatever fails, an acknowledged answer is kept and a retry doesn't count i
       expect retry.int_at("answered") == 1 and student.get(path).body == retry.body
     }
   })
+}
+
+fn with_stocked_school(scene: fn()) {
+  with_server(() => {
+    _ = stocked_school(per_skill: 8, plan: Plan { ..samples.plan(), max_questions: 5 })
+    scene()
+  })
+}
+
+// A student with one test that a teacher has decided, one that's canceled and one in progress.
+fn set_up_student(name: Str) -> Customer {
+  head = logged_in("head")
+  change = json.object().put("old_password", "{name} password").put("password", "{name} password")
+  student = as_user(name).with_login(enrolled(head, name).put("/me/password", change.finish()))
+  expect head.post("/tests/{sit(student, 1.5).id}/placement", `{"class":"B"}`).status() == 200
+  abandoned = student.post("/me/tests", "").text_at("id")
+  expect head.post("/tests/{abandoned}/cancellation", `{"note":"ill"}`).status() == 200
+  expect respond(student, student.post("/me/tests", ""), 1).status() == 200
+
+  extra = List.filled_by(
+    2,
+    i => samples.question("grammar", 0, head.get("/questions").int_at("items.size") + i),
+  )
+  expect upload(head, extra).status() == 201
+
+  Customer {
+    people: [student],
+    staff: [head],
+    staff_only: ["/* except /me/* /login /logout /healthz"],
+  }
+}
+
+// This finds every route by itself, including any that's added later.
+test "no route lets a student at another's tests, or at what's for staff" with scenarios {
+  set_time_limit(5m)
+  access_test.run(with_stocked_school, set_up_student)
+}
+
+test "no sequence of requests breaks a rule or causes a panic" (seed: request_search.Seed)
+    with scenarios {
+  set_time_limit(5m)
+  request_search.run(with_stocked_school, seed, set_up_student)
 }
