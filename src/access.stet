@@ -29,6 +29,9 @@ pub fn permit_sitting(caller: SignedIn<Text>) {
 
 // Someone else's test gets 404, as if it didn't exist.
 pub fn own_attempt(student: Str, take found: Attempt?) -> Attempt {
+  claim succeeds == (found is some(stored) and stored.student == student)
+  claim if succeeds { result.student == student }
+
   attempt = error.found(found)
   if attempt.student != student { fail error.not_found() }
   attempt

@@ -69,6 +69,23 @@ pub type Attempt {
   pub readonly estimate: Estimate,
   pub readonly status: Status,
 }
+  // Nobody is placed, even by a teacher, before every skill has had its minimum.
+  // allow(slow-guard): a test has at most 20 skills and 200 answers
+  claim if @status is :placed(_) | :placed_by_teacher(_, _) {
+    every skill in @plan.skills {
+      @answers.count(answer => answer.skill == skill.name) >= skill.minimum
+    }
+  }
+
+  // The service never guesses at a class.
+  claim if @status is :placed(class) {
+    class < @estimate.class_percents.size
+      and @estimate.class_percents[class] >= @plan.confidence_percent
+  }
+
+  // No test runs past its length.
+  claim @answers.size <= @plan.max_questions
+  claim if @status is :asking(_) { @answers.size < @plan.max_questions }
 
 pub Attempt is store.Row
 
@@ -89,6 +106,32 @@ pub fn Attempt.start(
 
 // The answer names its question, so one that's sent twice can't be taken for the next one's.
 pub fn Attempt.answer(edit self, question_id: Str, choice: Size, source: QuestionSource) {
+  // Any choice of the current question is taken, and nothing else is.
+  claim succeeds
+    == (old @status is :asking(shown)
+      and shown.id == question_id
+      and choice < shown.question.choices.size)
+  claim if fails { identical(self, old self) }
+
+  // It's added to the earlier answers, and marked by the question that was shown.
+  claim if succeeds and old @status is :asking(shown) {
+    @answers.last() is some(added)
+      and @answers == old @answers + [added]
+      and added.question_id == shown.id
+      and added.skill == shown.question.skill
+      and added.choice == choice
+      and added.outcome.is_right == (choice == shown.question.answer)
+  }
+
+  // The test stops as soon as it may. If it ends in any other way, a teacher is asked.
+  claim if succeeds {
+    if may_place(@plan, @answers, @estimate) {
+      @status is :placed(_)
+    } else {
+      @status is :asking(_) | :needs_teacher(_)
+    }
+  }
+
   :asking(asked) = @status else fail error.conflict("this test has ended", code: "test_ended")
   if asked.id != question_id {
     fail error.conflict("that isn't the question being asked", code: "wrong_question")
@@ -112,6 +155,13 @@ pub fn Attempt.answer(edit self, question_id: Str, choice: Size, source: Questio
 
   @status = next_status(@plan, @answers, estimate, source)
   @estimate = estimate
+}
+
+spec fn may_place(plan: Plan, answers: [Answer], estimate: Estimate) -> Bool {
+  (any percent in estimate.class_percents { percent >= plan.confidence_percent })
+    and every skill in plan.skills {
+      answers.count(answer => answer.skill == skill.name) >= skill.minimum
+    }
 }
 
 pub fn Attempt.outcomes(self) -> List<Outcome> { @answers.map(answer => answer.outcome) }

@@ -11,8 +11,19 @@ pub data Candidate { id: Text, skill: Name, rating: Rating, recent_uses: Size }
 // `asked` has the skill of each question that the test has had. Returns none if the test can't go
 // on.
 pub fn next_question(plan: Plan, asked: [Name], level: F64, candidates: [Candidate]) -> Candidate? {
+  claim if result is some(chosen) { candidates.has(chosen) }
+
+  // No question is spent on another skill while one is short of its minimum.
+  claim if result is some(chosen) and plan.skills.any(skill => is_short(skill, asked)) {
+    any skill in plan.skills { skill.name == chosen.skill and is_short(skill, asked) }
+  }
+
   skill = try next_skill(plan, asked, candidates)
   best_within(candidates.filter(candidate => candidate.skill == skill.name), level, plan.rest_after)
+}
+
+spec fn is_short(skill: Skill, asked: [Name]) -> Bool {
+  asked.count(name => name == skill.name) < skill.minimum
 }
 
 // Skills take turns, but those that are short of their minimum have all the turns until they reach

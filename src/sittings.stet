@@ -68,6 +68,11 @@ pub fn State.cancel(edit self, id: Str, ruling: Ruling) -> Attempt {
 }
 
 fn State.next_question(self, student: Str, plan: Plan, asked: [Name], level: Logits) -> Asked? {
+  claim if result is some(next) { not @met.has((student, next.id)) }
+  claim if result is some(next) {
+    @questions.row(next.id) is some(stored) and not stored.is_retired
+  }
+
   chosen = try selection.next_question(plan, asked, F64(level), @candidates_for(student))
   entry = @questions.get(chosen.id) else panic("candidates come from the bank")
   Asked { id: chosen.id, revision: entry.revision, question: entry.question }

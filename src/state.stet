@@ -47,13 +47,16 @@ pub State is saved_state.Stored {
     is_staff = tx.role >= Role.teacher.rank
 
     staff_set_plan = plans.all_changes(before.plans, (_, _, _) => is_staff)
-    tx.guard_rule("only staff change the plan", staff_set_plan)
+    kept_staff_set_plan = tx.keeps_rule("only staff change the plan", staff_set_plan)
+    proved require kept_staff_set_plan
 
     staff_set_questions = questions.all_changes(before.questions, (_, _, _) => is_staff)
-    tx.guard_rule("only staff change the questions", staff_set_questions)
+    kept_staff_set_questions = tx.keeps_rule("only staff change the questions", staff_set_questions)
+    proved require kept_staff_set_questions
 
     wordings_stay = wordings.all_old_rows(before.wordings, _ => false)
-    tx.guard_rule("a wording never passes to another question", wordings_stay)
+    kept_wordings_stay = tx.keeps_rule("a wording never passes to another question", wordings_stay)
+    proved require kept_wordings_stay
 
     only_new_questions = attempts.all_changes(before.attempts, (id, was, now) => {
       attempt = now else return true
@@ -62,10 +65,13 @@ pub State is saved_state.Stored {
       not before.met.has(key) and met.get(key) == id
     })
 
-    tx.guard_rule("a student is shown only a question that they haven't met", only_new_questions)
+    kept_only_new_questions =
+      tx.keeps_rule("a student is shown only a question that they haven't met", only_new_questions)
+    proved require kept_only_new_questions
 
     meetings_stay = met.all_old_rows(before.met, _ => false)
-    tx.guard_rule("a question that was met is never forgotten", meetings_stay)
+    kept_meetings_stay = tx.keeps_rule("a question that was met is never forgotten", meetings_stay)
+    proved require kept_meetings_stay
 
     answers_stay = attempts.all_changes(before.attempts, (_, was, now) => {
       earlier = was else return true
@@ -75,7 +81,9 @@ pub State is saved_state.Stored {
         and later.answers.first_items(earlier.answers.size) == earlier.answers
     })
 
-    tx.guard_rule("a test keeps its student, its plan and its answers", answers_stay)
+    kept_answers_stay =
+      tx.keeps_rule("a test keeps its student, its plan and its answers", answers_stay)
+    proved require kept_answers_stay
 
     by_right_person = attempts.all_changes(before.attempts, (_, was, now) => {
       attempt = now else return true
@@ -87,7 +95,9 @@ pub State is saved_state.Stored {
       }
     })
 
-    tx.guard_rule("only its student takes a test, and only staff rule on it", by_right_person)
+    kept_by_right_person =
+      tx.keeps_rule("only its student takes a test, and only staff rule on it", by_right_person)
+    proved require kept_by_right_person
   }
 }
 
