@@ -1,0 +1,122 @@
+// Runs the built server at the largest sizes that it allows: a full bank of the longest questions,
+// and the longest test. PROGRAM, PORT and URL say what to run and where it listens.
+import exec
+import json { Json }
+import settings
+import web
+
+const bank_size = 10_000
+const batch_size = 125
+const skill_count = 20
+const longest_test = 200
+
+data Skill { name: Text, minimum: Int }
+
+data Plan is Json {
+  skills: List<Skill>,
+  classes: List<Text>,
+  boundaries: List<Int>,
+  max_questions: Int,
+}
+
+data Question { skill: Text, prompt: Text, choices: List<Text>, answer: Int, difficulty: Int }
+data Batch is Json { questions: List<Question> }
+data Login is Json { name: Text, password: Text }
+data Session is Json { token: Text }
+data Row is Json { id: Text }
+data Rows is Json { items: List<Row> }
+data Progress is Json { id: Text, status: Text, answered: Int, question: Row? }
+data Answer is Json { question_id: Text, choice: Int }
+
+// Starts the server, and waits until it says that it's ready.
+fn start() -> exec.Child {
+  program = settings.program("PROGRAM") else panic("PROGRAM isn't set")
+  options = exec.Start {
+    output: :pipe,
+    error: :inherit,
+    overrides: exec.any_environment(),
+    settings: [
+      exec.EnvVar { name: "ADMIN_NAME", value: "head" },
+      exec.EnvVar { name: "ADMIN_PASSWORD", value: "head password" },
+    ],
+  }
+
+  :started(server) = exec.start(program, options) else panic("the server didn't start")
+  if Exec.stream(server, :output)?.next() is none { panic("the server didn't start") }
+  server
+}
+
+fn login(name: Str) -> Text { json.encode(Login { name, password: "{name} password" }) }
+
+fn logged_in(name: Str) -> web.Client {
+  url = settings.url("URL") else panic("URL isn't set")
+  var client = web.Client { site: web.site(url) }
+  session = client.post_json<Session>("/login", login(name))
+  client.auth = web.bearer_from_secret(copy session.token, url)
+  client
+}
+
+fn longest_question(number: Int) -> Question {
+  Question {
+    skill: "skill {number % skill_count}",
+    prompt: "{number}".pad_end(8_000, 'x'),
+    choices: List.filled_by(10, choice => "{choice}".pad_end(500, 'x')),
+    answer: 0,
+    difficulty: number % 13 - 6,
+  }
+}
+
+fn fill_bank(head: web.Client) {
+  plan = Plan {
+    skills: List.filled_by(skill_count, i => Skill {
+      name: "skill {i}",
+      minimum: longest_test / skill_count,
+    }),
+    classes: ["low", "high"],
+    boundaries: [0],
+    max_questions: longest_test,
+  }
+
+  _ = head.request("/plan", web.Request { method: "PUT", body: :json(json.encode(plan)) })
+  for first in 0..bank_size by batch_size {
+    batch = Batch { questions: List.filled_by(batch_size, i => longest_question(first + i)) }
+    _ = head.post("/questions", :json(json.encode(batch)))
+  }
+
+  one_more = json.encode(Batch { questions: [longest_question(bank_size)] })
+  sent = head.send("/questions", web.Request { method: "POST", body: :json(one_more) })
+  is_refused = sent is :response(response) and response.status == 409
+  if not is_refused { panic("a full bank didn't refuse another question") }
+}
+
+// Returns the test's id.
+fn sit_longest_test(student: web.Client) -> Text {
+  began = Clock.monotonic()
+  var progress = student.post_json<Progress>("/me/tests", "\{}"), met = Set<Text>()
+  while progress.question is some(question) {
+    if not met.add(question.id) { panic("a question came twice") }
+    answer = json.encode(Answer { question_id: question.id, choice: progress.answered % 2 })
+    progress = student.post_json<Progress>("/me/tests/{progress.id}/answers", answer)
+  }
+
+  if progress.answered != longest_test { panic("the test ended before its minimums") }
+  Console.print("each answer took {(Clock.monotonic() - began) / longest_test}")
+  progress.id
+}
+
+fn main() {
+  var server = start()
+  head = logged_in("head")
+  fill_bank(head)
+  _ = head.post("/people", :json(login("ann")))
+  id = sit_longest_test(logged_in("ann"))
+  before = head.get("/tests/{id}").body
+
+  // It's all really on the disk.
+  _ = exec.stop(server, :kill, 0s)
+  server = start()
+  if head.get("/tests/{id}").body != before { panic("the test changed in a restart") }
+  if head.get_json<Rows>("/questions?limit=200").items.is_empty() { panic("the bank is lost") }
+  if not head.get_json<Rows>("/misfits").items.is_empty() { panic("one answer made a misfit") }
+  if exec.stop(server, :term, 10s) is not :exited(0) { panic("the server didn't stop cleanly") }
+}
