@@ -82,16 +82,16 @@ fn State.candidates_for(self, student: Str) -> List<Candidate> {
   var uses = Map<Text, Int>()
   for row in @recently_asked.all() { uses.increment(row.value()) }
 
-  var candidates = List<Candidate>()
-  for row in @questions.all() {
-    (id, entry) = (row.key(), row.value())
-    if entry.is_retired or @met.has((student, id)) { continue }
+  // `read` looks at a row where it is, and a walk would copy every question's text.
+  @questions.all().keys().filter_map(id => {
+    if @met.has((student, id)) { return none }
+    try @questions.read(id, entry => entry.as_candidate(id, uses.get(id) else 0))
+  })
+}
 
-    (skill, rating) = (entry.question.skill, entry.question.rating())
-    candidates.push(Candidate { id, skill, rating, recent_uses: uses.get(id) else 0 })
-  }
-
-  candidates
+fn BankEntry.as_candidate(self, id: Str, recent_uses: Size) -> Candidate? {
+  if @is_retired { return none }
+  Candidate { id, skill: @question.skill, rating: @question.rating(), recent_uses }
 }
 
 // A question counts as met once it's shown, whether or not it's ever answered.
