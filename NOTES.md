@@ -2,8 +2,9 @@
 
 ## Open questions
 - **May a teacher place a student whose test missed a skill's minimum?** That happens only if staff
-  retire questions during the test. The spec says that no placement is made, so teachers are held to
-  it too: the test is marked for them, and they can only cancel it and ask for a retake.
+  retire questions, or move them to another skill, during the test. The spec says that no placement is
+  made, so teachers are held to it too: the test is marked for them, and they can only cancel it and
+  ask for a retake.
 - **Who makes accounts?** Staff do, since a student with a second account would meet the same
   questions again. Whoever sets a password can sign in with it until its owner changes it.
 - **How often may a student retake the test?** The spec gives no limit, so as often as there are
@@ -18,3 +19,22 @@
 4. An answer that I gave is counted once, and is never changed or lost.
 5. Only I can answer my test, and only staff and I can see it.
 6. Only staff can change the questions, the classes or a placement, or see the right answers.
+
+## Other rules
+- A question counts as met once it's shown. Resuming a test shows the unanswered question again.
+- Questions that differ only in case, spacing or the order of their choices are the same question. A
+  wording can't be added again, even after its question is reworded or retired.
+- An edited question is still the same question, and its statistics start afresh.
+- A test keeps the plan that it began under, and the question on screen stays as it was shown.
+- A test doesn't begin unless the student has enough unmet questions for every minimum.
+- A test never expires. Staff can cancel any test, for good, and it then gives no class.
+- A retake starts from no estimate, and leaves earlier tests and their classes as they are.
+- Skills that are short of their minimum go first. Otherwise the skill with the fewest questions does.
+- A question is suitable if it reveals at least half as much as its skill's best. If all the suitable
+  ones are resting, the least used is asked anyway.
+- Students see their status and class, but no marks, estimates or teachers' notes.
+- A teacher can change the class of a finished test. Only the latest ruling is kept, and any ruling
+  takes the test off the close calls.
+- A question is a misfit after at least 20 answers, if its right answers are 3 standard errors and
+  half a logit from what its rating predicts. Answers count when their test runs to its end.
+- Staff can't take the test, and manage only the accounts of lower roles.
