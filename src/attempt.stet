@@ -42,6 +42,9 @@ pub fn Status.class(self) -> Size? {
 }
 
 pub fn Status.ruling(self) -> Ruling? {
+  // The rule that only staff decide a test relies on this.
+  claim (result is not none) == (self is :placed_by_teacher(_, _) | :canceled(_))
+
   match self {
     :placed_by_teacher(_, ruling) | :canceled(ruling) => ruling
     :asking(_) | :placed(_) | :needs_teacher(_) => none
