@@ -55,9 +55,17 @@ fn with_stocked_school(scene: fn()) {
   })
 }
 
+fn add_two_questions(staff: TestClient) {
+  size = staff.get("/questions").int_at("items.size")
+  questions = List.filled_by(2, i => samples.question("grammar", 0, size + i))
+  expect upload(staff, questions).status() == 201
+}
+
 // A student with one test that a teacher has decided, one that's canceled and one in progress.
 fn set_up_student(name: Str) -> Customer {
   head = logged_in("head")
+  add_two_questions(head)
+
   change = json.object().put("old_password", "{name} password").put("password", "{name} password")
   student = as_user(name).with_login(enrolled(head, name).put("/me/password", change.finish()))
   expect head.post("/tests/{sit(student, 1.5).id}/placement", `{"class":"B"}`).status() == 200
@@ -65,12 +73,7 @@ fn set_up_student(name: Str) -> Customer {
   expect head.post("/tests/{abandoned}/cancellation", `{"note":"ill"}`).status() == 200
   expect respond(student, student.post("/me/tests", ""), 1).status() == 200
 
-  extra = List.filled_by(
-    2,
-    i => samples.question("grammar", 0, head.get("/questions").int_at("items.size") + i),
-  )
-  expect upload(head, extra).status() == 201
-
+  add_two_questions(head)
   Customer {
     people: [student],
     staff: [head],
