@@ -162,9 +162,13 @@ pub fn Attempt.answer(edit self, question_id: Str, choice: Size, source: Questio
 
 spec fn may_place(plan: Plan, answers: [Answer], estimate: Estimate) -> Bool {
   (any percent in estimate.class_percents { percent >= plan.confidence_percent })
-    and every skill in plan.skills {
-      answers.count(answer => answer.skill == skill.name) >= skill.minimum
-    }
+    and has_minimums(plan, answers)
+}
+
+spec fn has_minimums(plan: Plan, answers: [Answer]) -> Bool {
+  every skill in plan.skills {
+    answers.count(answer => answer.skill == skill.name) >= skill.minimum
+  }
 }
 
 pub fn Attempt.outcomes(self) -> List<Outcome> { @answers.map(answer => answer.outcome) }
@@ -177,6 +181,12 @@ pub fn Attempt.class_name(self) -> Text? { @plan.classes[try @status.class()] }
 
 // A teacher may decide any finished test, even one that has a class, but is held to the minimums.
 pub fn Attempt.place(edit self, class_name: Str, take ruling: Ruling) {
+  claim succeeds
+    == (old @status is :placed(_) | :needs_teacher(_) | :placed_by_teacher(_, _)
+      and has_minimums(@plan, @answers)
+      and any name in @plan.classes { name == class_name })
+  claim if succeeds { @class_name() == class_name and @status.ruling() == ruling }
+
   match @status {
     :asking(_) => fail error.conflict("this test hasn't ended", code: "test_in_progress")
     :canceled(_) => fail error.conflict("this test was canceled", code: "test_canceled")
@@ -197,6 +207,10 @@ pub fn Attempt.place(edit self, class_name: Str, take ruling: Ruling) {
 }
 
 pub fn Attempt.cancel(edit self, take ruling: Ruling) {
+  // Any test can be canceled once, and it then gives no class.
+  claim succeeds == (old @status is not :canceled(_))
+  claim @status is :canceled(_) and @class_name() is none
+
   if @status is :canceled(_) {
     fail error.conflict("this test was canceled", code: "test_canceled")
   }

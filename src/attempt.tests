@@ -69,3 +69,8 @@ test "only a choice of the current question is taken as an answer" {
   expect attempt.answer("q0", 3, (_, _) => none) fails error.Error { status: 409, .. }
   expect attempt.answers.size == 1
 }
+
+// For the tests of the stored rules, which need a change that no method makes.
+pub fn with_status(sitting: Attempt, take status: Status) -> Attempt {
+  Attempt { ..sitting, status }
+}

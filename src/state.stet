@@ -98,6 +98,19 @@ pub State is saved_state.Stored {
     kept_by_right_person =
       tx.keeps_rule("only its student takes a test, and only staff rule on it", by_right_person)
     proved require kept_by_right_person
+
+    stays_canceled =
+      attempts.all_old_rows(before.attempts, attempt => attempt.status is not :canceled(_))
+    kept_stays_canceled = tx.keeps_rule("a canceled test never changes", stays_canceled)
+    proved require kept_stays_canceled
+
+    placed_once_ended = attempts.all_changes(before.attempts, (_, was, now) => {
+      now?.status is not some(:placed_by_teacher(_, _)) or was?.status is not some(:asking(_))
+    })
+
+    kept_placed_once_ended =
+      tx.keeps_rule("staff place a student only once the test has ended", placed_once_ended)
+    proved require kept_placed_once_ended
   }
 }
 

@@ -1,5 +1,6 @@
 // These tests break each rule in `State.rules` on purpose. The routes never do, so nothing else
 // would notice if a rule were weakened or removed.
+import ./attempt as attempts { Note }
 import ./samples
 
 fn is_allowed<E>(
@@ -112,6 +113,37 @@ test "only staff rule on a test, and in their own name" {
   ruling = Ruling { teacher_id: each("ann", "tom"), at: Moment.epoch(), note: "" }
   allowed = is_allowed(under_way(), user, role, state => { _ = state.cancel("t", ruling) })
   expect allowed == (user == "tom" and ruling.teacher_id == "tom")
+}
+
+fn toms_ruling(note: Note = "") -> Ruling { Ruling { teacher_id: "tom", at: Moment.epoch(), note } }
+
+// Ann has taken the test "t" to its end.
+fn ended() -> State {
+  var state = under_way()
+  while state.attempt("t").status is :asking(asked) { _ = state.answer("t", "ann", asked.id, 1) }
+  state
+}
+
+test "a canceled test can't be placed, or canceled again" {
+  var placed = ended(), canceled = ended(), canceled_again = ended()
+  _ = placed.place("t", "B", toms_ruling())
+  _ = canceled.cancel("t", toms_ruling())
+  _ = canceled_again.cancel("t", toms_ruling("another reason"))
+
+  later = each(placed.attempt("t"), canceled_again.attempt("t"))
+  expect is_allowed(ended(), "tom", :teacher, state => state.attempts.put("t", later))
+  expect not is_allowed(canceled, "tom", :teacher, state => state.attempts.put("t", later))
+}
+
+test "staff place a student only once the test has ended" {
+  var before = under_way()
+  while before.attempt("t").answers.size < 5 {
+    _ = before.answer("t", "ann", before.asked("t").id, before.attempt("t").answers.size % 2)
+  }
+
+  expect before.attempt("t").status is :asking(_)
+  placed = attempts.with_status(before.attempt("t"), :placed_by_teacher(1, toms_ruling()))
+  expect not is_allowed(before, "tom", :teacher, state => state.attempts.put("t", placed))
 }
 
 test "a retired question isn't asked, and a use is forgotten after 500 others" {
