@@ -92,6 +92,17 @@ pub type Attempt {
 
 pub Attempt is store.Row
 
+// The estimate is what the model makes of this test's plan and all of its answers, and nothing
+// else. This isn't a claim on the type, since those are tested on every saved row at each start,
+// and old tests would then be unreadable after any change to the model.
+pub spec fn Attempt.has_own_estimate(self) -> Bool {
+  if estimate_from(@plan, @answers) returns estimate { estimate == @estimate }
+}
+
+fn estimate_from(plan: Plan, answers: [Answer]) -> Estimate {
+  Belief(plan, answers.map(answer => answer.outcome)).estimate(plan)
+}
+
 // Is given the skills that have been asked so far and the student's estimated level.
 pub type QuestionSource = fn([Name], Logits) -> Asked?
 
@@ -102,6 +113,9 @@ pub fn Attempt.start(
   now: Moment,
   source: QuestionSource,
 ) -> Attempt? {
+  claim if result is some(begun) { begun.has_own_estimate() }
+  claim if result is some(begun) { begun.plan == old plan and begun.answers.is_empty() }
+
   estimate = Belief(plan, []).estimate(plan)
   first = try source([], estimate.level)
   Attempt { student, plan, started: now, answers: [], estimate, status: :asking(first) }
@@ -124,7 +138,13 @@ pub fn Attempt.answer(edit self, question_id: Str, choice: Size, source: Questio
       and added.skill == shown.question.skill
       and added.choice == choice
       and added.outcome.is_right == (choice == shown.question.answer)
+      and added.outcome.rating.difficulty == shown.question.difficulty
+      and added.outcome.rating.choice_count == shown.question.choices.size
+      and added.level == @estimate.level
+      and added.uncertainty == @estimate.uncertainty
   }
+
+  claim if succeeds { @has_own_estimate() }
 
   // The test stops as soon as it may. If it ends in any other way, a teacher is asked.
   claim if succeeds {

@@ -20,6 +20,8 @@ pub AttemptIndexes is store.Indexes<Text, Attempt> {
 // A test isn't begun unless it can reach every minimum, since its questions would be used up for
 // nothing.
 pub fn State.start_attempt(edit self, id: Str, student: Str, now: Moment) -> Attempt {
+  claim if succeeds { result.plan == in_force(@plans) }
+
   plan = @plan()
   candidates = @candidates_for(student)
   for skill in plan.skills {

@@ -111,8 +111,28 @@ pub State is saved_state.Stored {
     kept_placed_once_ended =
       tx.keeps_rule("staff place a student only once the test has ended", placed_once_ended)
     proved require kept_placed_once_ended
+
+    // The prover can't follow this one through the store, so `start_attempt` claims it too.
+    under_current_plan = attempts.all_changes(before.attempts, (_, was, now) => {
+      was is not none or now?.plan == in_force(before.plans)
+    })
+
+    tx.guard_rule("a test begins under the plan in force", under_current_plan)
+
+    // This is only proved, since testing it would work out each estimate a second time.
+    if not tx.skips_proof {
+      proved require if before.has_own_estimates() { after.has_own_estimates() }
+    }
   }
 }
+
+spec fn State.has_own_estimates(self) -> Bool {
+  every id: Text {
+    if @attempts.row(id) is some(attempt) { attempt.has_own_estimate() }
+  }
+}
+
+pub proof fn new_state_is_sound() { claim State {}.has_own_estimates() }
 
 // Returns the question that a change has put before the student, if it has.
 fn newly_shown(was: Attempt?, now: Attempt) -> Text? {
@@ -123,8 +143,12 @@ fn newly_shown(was: Attempt?, now: Attempt) -> Text? {
   if is_still_waiting { none } else { asked.id }
 }
 
+fn in_force(plans: store.Table<Text, Plan>) -> Plan? {
+  plans.all().reversed().limit(1).values().first()
+}
+
 pub fn State.plan(self) -> Plan {
-  @plans.all().reversed().limit(1).values().first()
+  in_force(@plans)
     else fail error.conflict("staff haven't set the skills and classes yet", code: "no_plan")
 }
 

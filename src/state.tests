@@ -98,6 +98,22 @@ test "a test keeps its answers" {
   })
 }
 
+test "a test begins under the plan in force" {
+  var before = stocked(), elsewhere = stocked()
+  attempt = elsewhere.start_attempt("t", "ann", Moment.epoch())
+  is_replanned = each(false, true)
+  if is_replanned {
+    before.set_plan("2", Plan { ..samples.plan(), confidence_percent: 99 })
+  }
+
+  allowed = is_allowed(before, "ann", :student, state => {
+    state.attempts.insert("t", attempt)
+    state.record_asking("t", attempt)
+  })
+
+  expect allowed == not is_replanned
+}
+
 test "only its student takes a test" {
   before = under_way()
   (user, role) = each(("ann", Role.student), ("bo", Role.student), ("tom", Role.admin))
