@@ -85,6 +85,27 @@ pub State is saved_state.Stored {
       tx.keeps_rule("a test keeps its student, its plan and its answers", answers_stay)
     proved require kept_answers_stay
 
+    one_at_a_time = attempts.all_changes(before.attempts, (_, was, now) => {
+      later = now else return true
+      earlier = was else return later.answers.is_empty()
+      if later.answers.size == earlier.answers.size {
+        return later.status == earlier.status or later.status.ruling() is not none
+      }
+
+      later.answers.size == earlier.answers.size + 1
+        and earlier.status is :asking(shown)
+        and later.answers.last() is some(added)
+        and added.question_id == shown.id
+        and added.skill == shown.question.skill
+        and added.outcome.is_right == (added.choice == shown.question.answer)
+    })
+
+    kept_one_at_a_time = tx.keeps_rule(
+      "a test moves on only by one answer to the question on screen, or by a ruling",
+      one_at_a_time,
+    )
+    proved require kept_one_at_a_time
+
     by_right_person = attempts.all_changes(before.attempts, (_, was, now) => {
       attempt = now else return true
       match attempt.status.ruling() {

@@ -1,6 +1,6 @@
 // These tests break each rule in `State.rules` on purpose. The routes never do, so nothing else
 // would notice if a rule were weakened or removed.
-import ./attempt as attempts { Note }
+import ./attempt as attempts { Note, Status }
 import ./samples
 
 fn is_allowed<E>(
@@ -96,6 +96,45 @@ test "a test keeps its answers" {
     state.attempts.remove("t")
     _ = state.start_attempt("t", "ann", Moment.epoch())
   })
+}
+
+test "a test moves on only by one answer to the question on screen, or by a ruling" {
+  before = under_way()
+  expect not is_allowed(before, "ann", :student, state => {
+    for _ in 0..2 { _ = state.answer("t", "ann", state.asked("t").id, 1) }
+  })
+
+  // She can't skip a question, or give up.
+  fresh = Asked { id: "q0", revision: 1, question: samples.bank(5)[0] }
+  status: Status = each(:asking(fresh), :needs_teacher(:no_questions_left))
+  expect not is_allowed(before, "ann", :student, state => {
+    state.attempts.put("t", attempts.with_status(state.attempt("t"), status))
+    state.record_asking("t", state.attempt("t"))
+  })
+
+  // Nor can a test begin with an answer in it.
+  expect not is_allowed(stocked(), "ann", :student, state => {
+    state.attempts.insert("t", before.attempt("t"))
+    state.record_asking("t", before.attempt("t"))
+  })
+}
+
+test "an answer is to the question on screen, and is marked by it" {
+  before = under_way()
+  shown = before.asked("t")
+  marked_by = each(
+    shown,
+    Asked { ..shown, id: "q0" },
+    Asked { ..shown, question: Question { ..shown.question, skill: "writing" } },
+    Asked { ..shown, question: Question { ..shown.question, answer: 0 } },
+  )
+
+  allowed = is_allowed(before, "ann", :student, state => {
+    state.attempts.put("t", attempts.with_status(state.attempt("t"), :asking(marked_by)))
+    _ = state.answer("t", "ann", marked_by.id, 0)
+  })
+
+  expect allowed == (marked_by == shown)
 }
 
 test "a test begins under the plan in force" {
