@@ -34,4 +34,11 @@ pub fn Question.fingerprint(self) -> Text {
   codec.hex(sha256.sha256(lines.join("\n")))
 }
 
+// Giving a question another skill, rating or right choice doesn't make it a new one.
+pub proof fn only_wording_counts(a: Question, b: Question) {
+  require a.prompt == b.prompt and a.choices == b.choices
+
+  claim a.fingerprint() == b.fingerprint()
+}
+
 fn plain(text: Str) -> Text { unicode.name_key(unicode.words(text).join(" ")) }

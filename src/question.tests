@@ -10,6 +10,13 @@ test "case, spacing and the order of choices don't make a new question" {
   expect worded("a b", ["c", "d"]) != worded("a", ["b c", "d"])
 }
 
+// Saved fingerprints can't be worked out again, since the bank drops a question's old wordings. So
+// if this ever changes, every question that's already been met can come back under a new id.
+test "a fingerprint is the same in every release" {
+  expect worded("Où est  le CAFÉ ?", ["Là", "ici"])
+    == "524b04b149279486932001654616edd60805d4c550e0fb07f7eb382124933d7f"
+}
+
 test "a question that can't be marked is refused" {
   valid = `{"skill":"s","prompt":"p","choices":["a","b"],"answer":1,"difficulty":0.5}`
   expect json.try_decode<Question>(valid) is not none

@@ -72,7 +72,10 @@ pub fn State.cancel(edit self, id: Str, ruling: Ruling) -> Attempt {
 fn State.next_question(self, student: Str, plan: Plan, asked: [Name], level: Logits) -> Asked? {
   claim if result is some(next) { not @met.has((student, next.id)) }
   claim if result is some(next) {
-    @questions.row(next.id) is some(stored) and not stored.is_retired
+    @questions.row(next.id) is some(stored)
+      and not stored.is_retired
+      and next.question == stored.question
+      and next.revision == stored.revision
   }
 
   chosen = try selection.next_question(plan, asked, F64(level), @candidates_for(student))

@@ -60,14 +60,24 @@ pub State is saved_state.Stored {
 
     only_new_questions = attempts.all_changes(before.attempts, (id, was, now) => {
       attempt = now else return true
-      question_id = newly_shown(was, attempt) else return true
-      key = (attempt.student, question_id)
+      asked = newly_shown(was, attempt) else return true
+      key = (attempt.student, asked.id)
       not before.met.has(key) and met.get(key) == id
     })
 
     kept_only_new_questions =
       tx.keeps_rule("a student is shown only a question that they haven't met", only_new_questions)
     proved require kept_only_new_questions
+
+    as_in_bank = attempts.all_changes(before.attempts, (_, was, now) => {
+      asked = newly_shown(was, now else return true) else return true
+      entry = questions.get(asked.id) else return false
+      asked.question == entry.question and asked.revision == entry.revision and not entry.is_retired
+    })
+
+    kept_as_in_bank =
+      tx.keeps_rule("a question is shown as the bank has it, and never once retired", as_in_bank)
+    proved require kept_as_in_bank
 
     meetings_stay = met.all_old_rows(before.met, _ => false)
     kept_meetings_stay = tx.keeps_rule("a question that was met is never forgotten", meetings_stay)
@@ -140,9 +150,12 @@ pub State is saved_state.Stored {
 
     tx.guard_rule("a test begins under the plan in force", under_current_plan)
 
-    // This is only proved, since testing it would work out each estimate a second time.
+    // These are only proved, since testing them would work out each estimate and each fingerprint
+    // a second time.
     if not tx.skips_proof {
       proved require if before.has_own_estimates() { after.has_own_estimates() }
+      proved require if before.reserves_every_wording() { after.reserves_every_wording() }
+      proved require if before.reserves_every_wording() { shows_only_new_wordings(before, after) }
     }
   }
 }
@@ -153,15 +166,44 @@ spec fn State.has_own_estimates(self) -> Bool {
   }
 }
 
-pub proof fn new_state_is_sound() { claim State {}.has_own_estimates() }
+// A wording has one owner, so no two questions in the bank can share it.
+spec fn State.reserves_every_wording(self) -> Bool {
+  every id: Text {
+    if @questions.row(id) is some(entry) and entry.question.fingerprint() returns wording {
+      @wordings.row(wording) == id
+    }
+  }
+}
+
+// Whatever its id, the wording that a change shows is new to the student, and then counts as met.
+// It stays so, since rows of `wordings` and `met` never change.
+spec fn shows_only_new_wordings(before: State, after: State) -> Bool {
+  every id: Text {
+    if after.attempts.row(id) is some(attempt)
+        and newly_shown(before.attempts.row(id), attempt) is some(asked)
+        and asked.question.fingerprint() returns wording {
+      not before.has_met_wording(attempt.student, wording)
+        and after.has_met_wording(attempt.student, wording)
+    }
+  }
+}
+
+spec fn State.has_met_wording(self, student: Text, wording: Text) -> Bool {
+  @wordings.row(wording) is some(owner) and @met.row((student, owner)) is not none
+}
+
+pub proof fn new_state_is_sound() {
+  claim State {}.has_own_estimates()
+  claim State {}.reserves_every_wording()
+}
 
 // Returns the question that a change has put before the student, if it has.
-fn newly_shown(was: Attempt?, now: Attempt) -> Text? {
+fn newly_shown(was: Attempt?, now: Attempt) -> Asked? {
   :asking(asked) = now.status else return none
   is_still_waiting = was is some(earlier)
     and earlier.status == now.status
     and earlier.answers.size == now.answers.size
-  if is_still_waiting { none } else { asked.id }
+  if is_still_waiting { none } else { asked }
 }
 
 fn in_force(plans: store.Table<Text, Plan>) -> Plan? {

@@ -62,11 +62,16 @@ fn State.follow_with(edit self, next: Asked) {
   @attempts.put("t", attempt)
 }
 
+fn State.from_bank(self, id: Str) -> Asked {
+  entry = @questions.get(id) else panic("the test added it")
+  Asked { id, revision: entry.revision, question: entry.question }
+}
+
 test "a student is shown only a question that they haven't met" {
   before = under_way()
   current = before.asked("t")
-  first = Asked { ..current, id: before.attempt("t").answers[0].question_id }
-  fresh = Asked { ..current, id: "fresh" }
+  first = before.from_bank(before.attempt("t").answers[0].question_id)
+  fresh = before.from_bank("q0")
   expect not is_allowed(
     before,
     "ann",
@@ -75,8 +80,28 @@ test "a student is shown only a question that they haven't met" {
   )
   expect is_allowed(before, "ann", :student, state => {
     state.follow_with(fresh)
-    state.met.insert(("ann", "fresh"), "t")
+    state.met.insert(("ann", "q0"), "t")
   })
+}
+
+test "a question is shown as the bank has it, and never once retired" {
+  var before = under_way()
+  before.set_retired("q2", true)
+  fresh = before.from_bank("q0")
+  next = each(
+    fresh,
+    Asked { ..fresh, question: before.asked("t").question },  // A repeat, under an unmet id.
+    Asked { ..fresh, revision: 2 },
+    Asked { ..fresh, id: "unknown" },
+    before.from_bank("q2"),
+  )
+
+  allowed = is_allowed(before, "ann", :student, state => {
+    state.follow_with(next)
+    state.met.insert(("ann", next.id), "t")
+  })
+
+  expect allowed == (next == fresh)
 }
 
 test "a question that was met is never forgotten" {
@@ -105,8 +130,7 @@ test "a test moves on only by one answer to the question on screen, or by a ruli
   })
 
   // She can't skip a question, or give up.
-  fresh = Asked { id: "q0", revision: 1, question: samples.bank(5)[0] }
-  status: Status = each(:asking(fresh), :needs_teacher(:no_questions_left))
+  status: Status = each(:asking(before.from_bank("q0")), :needs_teacher(:no_questions_left))
   expect not is_allowed(before, "ann", :student, state => {
     state.attempts.put("t", attempts.with_status(state.attempt("t"), status))
     state.record_asking("t", state.attempt("t"))
