@@ -3,7 +3,9 @@
 import ./attempt as attempts { Note, Status }
 import ./samples
 
+// A change that isn't allowed has to be stopped by `rule`, so that no other can cover for it.
 fn is_allowed<E>(
+  rule: Str,
   before: State,
   user_id: Str,
   role: Role,
@@ -12,12 +14,15 @@ fn is_allowed<E>(
   var after = copy before, tx = saved_state.fake_tx(user_id, Moment.epoch(), role.rank)
   make_edit(edit after)
   saved_state.run_rules(before, after, edit tx)
-  tx.broken_rule is none
+  broken = tx.broken_rule else return true
+  expect "{broken.text()}" == rule
+  false
 }
 
 test "only staff change the plan" {
+  rule = "only staff change the plan"
   role = each(Role.all)
-  allowed = is_allowed(State {}, "ann", role, state => state.set_plan("1", samples.plan()))
+  allowed = is_allowed(rule, State {}, "ann", role, state => state.set_plan("1", samples.plan()))
   expect allowed == (role != :student)
 }
 
@@ -30,15 +35,17 @@ fn stocked() -> State {
 }
 
 test "only staff change the questions" {
+  rule = "only staff change the questions"
   role = each(Role.all)
-  allowed = is_allowed(stocked(), "ann", role, state => state.set_retired("q", true))
+  allowed = is_allowed(rule, stocked(), "ann", role, state => state.set_retired("q", true))
   expect allowed == (role != :student)
 }
 
 test "a wording never passes to another question" {
+  rule = "a wording never passes to another question"
   (before, wording) = (stocked(), samples.question("grammar", 0).fingerprint())
-  expect not is_allowed(before, "tom", :admin, state => state.wordings.remove(wording))
-  expect not is_allowed(before, "tom", :admin, state => state.wordings.put(wording, "other"))
+  expect not is_allowed(rule, before, "tom", :admin, state => state.wordings.remove(wording))
+  expect not is_allowed(rule, before, "tom", :admin, state => state.wordings.put(wording, "other"))
 }
 
 fn State.attempt(self, id: Str) -> Attempt { @attempts.get(id) else panic("the test made it") }
@@ -68,23 +75,26 @@ fn State.from_bank(self, id: Str) -> Asked {
 }
 
 test "a student is shown only a question that they haven't met" {
+  rule = "a student is shown only a question that they haven't met"
   before = under_way()
   current = before.asked("t")
   first = before.from_bank(before.attempt("t").answers[0].question_id)
   fresh = before.from_bank("q0")
   expect not is_allowed(
+    rule,
     before,
     "ann",
     :student,
     state => state.follow_with(each(first, current, fresh)),
   )
-  expect is_allowed(before, "ann", :student, state => {
+  expect is_allowed(rule, before, "ann", :student, state => {
     state.follow_with(fresh)
     state.met.insert(("ann", "q0"), "t")
   })
 }
 
 test "a question is shown as the bank has it, and never once retired" {
+  rule = "a question is shown as the bank has it, and never once retired"
   var before = under_way()
   before.set_retired("q2", true)
   fresh = before.from_bank("q0")
@@ -96,7 +106,7 @@ test "a question is shown as the bank has it, and never once retired" {
     before.from_bank("q2"),
   )
 
-  allowed = is_allowed(before, "ann", :student, state => {
+  allowed = is_allowed(rule, before, "ann", :student, state => {
     state.follow_with(next)
     state.met.insert(("ann", next.id), "t")
   })
@@ -105,8 +115,10 @@ test "a question is shown as the bank has it, and never once retired" {
 }
 
 test "a question that was met is never forgotten" {
+  rule = "a question that was met is never forgotten"
   before = under_way()
   expect not is_allowed(
+    rule,
     before,
     "tom",
     :admin,
@@ -115,35 +127,38 @@ test "a question that was met is never forgotten" {
 }
 
 test "a test keeps its answers" {
+  rule = "a test keeps its student, its plan and its answers"
   before = under_way()
-  expect not is_allowed(before, "ann", :student, state => state.attempts.remove("t"))
-  expect not is_allowed(before, "ann", :student, state => {
+  expect not is_allowed(rule, before, "ann", :student, state => state.attempts.remove("t"))
+  expect not is_allowed(rule, before, "ann", :student, state => {
     state.attempts.remove("t")
     _ = state.start_attempt("t", "ann", Moment.epoch())
   })
 }
 
 test "a test moves on only by one answer to the question on screen, or by a ruling" {
+  rule = "a test moves on only by one answer to the question on screen, or by a ruling"
   before = under_way()
-  expect not is_allowed(before, "ann", :student, state => {
+  expect not is_allowed(rule, before, "ann", :student, state => {
     for _ in 0..2 { _ = state.answer("t", "ann", state.asked("t").id, 1) }
   })
 
   // She can't skip a question, or give up.
   status: Status = each(:asking(before.from_bank("q0")), :needs_teacher(:no_questions_left))
-  expect not is_allowed(before, "ann", :student, state => {
+  expect not is_allowed(rule, before, "ann", :student, state => {
     state.attempts.put("t", attempts.with_status(state.attempt("t"), status))
     state.record_asking("t", state.attempt("t"))
   })
 
   // Nor can a test begin with an answer in it.
-  expect not is_allowed(stocked(), "ann", :student, state => {
+  expect not is_allowed(rule, stocked(), "ann", :student, state => {
     state.attempts.insert("t", before.attempt("t"))
     state.record_asking("t", before.attempt("t"))
   })
 }
 
 test "an answer is to the question on screen, and is marked by it" {
+  rule = "a test moves on only by one answer to the question on screen, or by a ruling"
   before = under_way()
   shown = before.asked("t")
   marked_by = each(
@@ -153,7 +168,7 @@ test "an answer is to the question on screen, and is marked by it" {
     Asked { ..shown, question: Question { ..shown.question, answer: 0 } },
   )
 
-  allowed = is_allowed(before, "ann", :student, state => {
+  allowed = is_allowed(rule, before, "ann", :student, state => {
     state.attempts.put("t", attempts.with_status(state.attempt("t"), :asking(marked_by)))
     _ = state.answer("t", "ann", marked_by.id, 0)
   })
@@ -162,6 +177,7 @@ test "an answer is to the question on screen, and is marked by it" {
 }
 
 test "a test begins under the plan in force" {
+  rule = "a test begins under the plan in force"
   var before = stocked(), elsewhere = stocked()
   attempt = elsewhere.start_attempt("t", "ann", Moment.epoch())
   is_replanned = each(false, true)
@@ -169,7 +185,7 @@ test "a test begins under the plan in force" {
     before.set_plan("2", Plan { ..samples.plan(), confidence_percent: 99 })
   }
 
-  allowed = is_allowed(before, "ann", :student, state => {
+  allowed = is_allowed(rule, before, "ann", :student, state => {
     state.attempts.insert("t", attempt)
     state.record_asking("t", attempt)
   })
@@ -178,9 +194,10 @@ test "a test begins under the plan in force" {
 }
 
 test "only its student takes a test" {
+  rule = "only its student takes a test, and only staff rule on it"
   before = under_way()
   (user, role) = each(("ann", Role.student), ("bo", Role.student), ("tom", Role.admin))
-  allowed = is_allowed(before, user, role, state => {
+  allowed = is_allowed(rule, before, user, role, state => {
     _ = state.answer("t", "ann", before.asked("t").id, 0)
   })
 
@@ -188,9 +205,10 @@ test "only its student takes a test" {
 }
 
 test "only staff rule on a test, and in their own name" {
+  rule = "only its student takes a test, and only staff rule on it"
   (user, role) = each(("ann", Role.student), ("tom", Role.teacher))
   ruling = Ruling { teacher_id: each("ann", "tom"), at: Moment.epoch(), note: "" }
-  allowed = is_allowed(under_way(), user, role, state => { _ = state.cancel("t", ruling) })
+  allowed = is_allowed(rule, under_way(), user, role, state => { _ = state.cancel("t", ruling) })
   expect allowed == (user == "tom" and ruling.teacher_id == "tom")
 }
 
@@ -204,17 +222,19 @@ fn ended() -> State {
 }
 
 test "a canceled test can't be placed, or canceled again" {
+  rule = "a canceled test never changes"
   var placed = ended(), canceled = ended(), canceled_again = ended()
   _ = placed.place("t", "B", toms_ruling())
   _ = canceled.cancel("t", toms_ruling())
   _ = canceled_again.cancel("t", toms_ruling("another reason"))
 
   later = each(placed.attempt("t"), canceled_again.attempt("t"))
-  expect is_allowed(ended(), "tom", :teacher, state => state.attempts.put("t", later))
-  expect not is_allowed(canceled, "tom", :teacher, state => state.attempts.put("t", later))
+  expect is_allowed(rule, ended(), "tom", :teacher, state => state.attempts.put("t", later))
+  expect not is_allowed(rule, canceled, "tom", :teacher, state => state.attempts.put("t", later))
 }
 
 test "staff place a student only once the test has ended" {
+  rule = "staff place a student only once the test has ended"
   var before = under_way()
   while before.attempt("t").answers.size < 5 {
     _ = before.answer("t", "ann", before.asked("t").id, before.attempt("t").answers.size % 2)
@@ -222,7 +242,7 @@ test "staff place a student only once the test has ended" {
 
   expect before.attempt("t").status is :asking(_)
   placed = attempts.with_status(before.attempt("t"), :placed_by_teacher(1, toms_ruling()))
-  expect not is_allowed(before, "tom", :teacher, state => state.attempts.put("t", placed))
+  expect not is_allowed(rule, before, "tom", :teacher, state => state.attempts.put("t", placed))
 }
 
 test "a retired question isn't asked, and a use is forgotten after 500 others" {
