@@ -92,10 +92,9 @@ fn list_for_student(_: Staff<Text>, request: Request, id: Str, wanted: Wanted) -
   }))
 }
 
-// Students who are waiting for a class come first, and then the oldest tests.
 fn list_close_calls(_: Staff<Text>, request: Request, wanted: Wanted) -> Page<Summary> {
   summaries(database.read(request, state => {
-    state.attempts.all_by(it => it.close_call).page(wanted.from, wanted.limit, row)
+    state.close_calls().page(wanted.from, wanted.limit, row)
   }))
 }
 

@@ -1,7 +1,7 @@
-import server/scenarios { Reply, TestClient }
+import server/scenarios { Reply, TestClient, kill, start, wait }
 import ./plan { Plan }
 import ./samples
-import ./scenes { enrolled, respond, sit, stocked_school, with_server }
+import ./scenes { enrolled, logged_in, respond, school, sit, stocked_school, with_server }
 
 fn placed_in(staff: TestClient, id: Str, class: Str) -> Reply {
   staff.post(
@@ -33,6 +33,51 @@ test "close calls are listed, waiting students first, until a teacher decides th
     expect placed_in(tom, near.id, "B").status() == 200
     expect tom.get("/close-calls").int_at("items.size") == 0
     expect placed_in(tom, clear.id, "B").text_at("class") == "B"
+  })
+}
+
+// Follows the pages to their end, and calls `on_page` with each one's ids before it asks for more.
+fn close_call_ids(staff: TestClient, limit: Int, on_page: fn([Text])) -> List<Text> {
+  var ids = List<Text>(), from = ""
+  loop {
+    page = staff.get("/close-calls?limit={limit}&from={from}")
+    found = List.filled_by(page.int_at("items.size"), i => page.text_at("items.{i}.id"))
+    on_page(found)
+    ids.append(found)
+    if page.json_at("next") == "null" { return ids }
+    from = page.text_at("next")
+  }
+}
+
+test "whoever waits is on some page of the close calls, whatever happens before a teacher rules"
+    with scenarios {
+  limit = each(1, 2, 50)
+  with_server(() => {
+    head = stocked_school(plan: Plan { ..samples.plan(), close_margin: 1.5 })
+    (ann, bo) = (enrolled(head, "ann"), enrolled(head, "bo"))
+    near = sit(bo, 0.4).id
+
+    // This plan is too short to make a class clear, and calls no placement close.
+    _ = school(Plan { ..samples.plan(), max_questions: 5, close_margin: 0 })
+    waiting: List<Text> = [sit(ann, 1.5).id, sit(bo, 1.5).id, sit(ann, 1.5).id]
+
+    // A retake that places Ann, a new plan, a crash and a long wait decide nothing.
+    _ = school(Plan { ..samples.plan(), classes: ["X", "Y", "Z"], close_margin: 0 })
+    expect sit(ann, -6.0).last.text_at("class") == "X"
+    kill()
+    start([])
+    wait(400 * 24h)
+    staff = logged_in("head")
+    expect close_call_ids(staff, limit, _ => {}) == waiting + [near]
+
+    // A teacher who rules on each page before turning it misses nobody.
+    ruled = close_call_ids(
+      staff,
+      limit,
+      ids => for id in ids { expect placed_in(staff, id, "B").status() == 200 },
+    )
+
+    expect ruled == waiting + [near] and close_call_ids(staff, limit, _ => {}) == []
   })
 }
 
