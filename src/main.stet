@@ -16,7 +16,17 @@ import ./review_routes
 import ./state { database }
 import ./student_routes
 
+// Every route that isn't for staff alone. Before you add one, show what it can't give away.
+spec fn is_open_to_students(route: Str) -> Bool {
+  route is "POST /me/tests" | "GET /me/tests" | "GET /me/tests/:id" | "POST /me/tests/:id/answers"
+    | "POST /login" | "POST /logout" | "PUT /me/password" | "GET /healthz"
+}
+
 fn add_routes(edit router: http.Router<Text>) {
+  claim before http.Router.adds(_, route, _) {
+    route.entry is :staff or is_open_to_students(route.text)
+  }
+
   accounts.add_routes(edit router)
   plan_routes.add_routes(edit router)
   question_routes.add_routes(edit router)

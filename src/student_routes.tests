@@ -1,3 +1,4 @@
+import json
 import server/scenarios
 import ./plan { Plan }
 import ./samples
