@@ -44,13 +44,11 @@ pub fn State.start_attempt(edit self, id: Str, student: Str, now: Moment) -> Att
 
   plan = @plan()
   candidates = @candidates_for(student)
-  for skill in plan.skills {
-    if candidates.count(candidate => candidate.skill == skill.name) < skill.minimum {
-      fail error.conflict(
-        "there aren't enough questions that you haven't met",
-        code: "not_enough_questions",
-      )
-    }
+  if not plan.skills.all(skill => candidates.count(it => it.skill == skill.name) >= skill.minimum) {
+    fail error.conflict(
+      "there aren't enough questions that you haven't met",
+      code: "not_enough_questions",
+    )
   }
 
   attempt = Attempt.start(
@@ -104,15 +102,24 @@ fn State.next_question(self, student: Str, plan: Plan, asked: [Name], level: Log
 }
 
 fn State.candidates_for(self, student: Str) -> List<Candidate> {
-  var uses = Map<Text, Int>()
-  for row in @recently_asked.all() { uses.increment(row.value()) }
+  uses = count_uses(@recently_asked)
 
-  // `read` looks at a row where it is, and a walk would copy every question's text.
-  @questions.all().keys().filter_map(id => {
+  // `read` looks at a row where it is, and a walk would copy every question's text. privacy.stet's
+  // proofs can follow a `map` here, but not a `filter_map`.
+  present(@questions.all().keys().map(id => {
     if @met.has((student, id)) { return none }
     try @questions.read(id, entry => entry.as_candidate(id, uses.get(id) else 0))
-  })
+  }))
 }
+
+fn count_uses(recently_asked: store.Table<Int, Text>) -> Map<Text, Int> {
+  var uses = Map<Text, Int>()
+  for row in recently_asked.all() { uses.increment(row.value()) }
+  uses
+}
+
+// Leaves out the nones.
+fn present(found: [Candidate?]) -> List<Candidate> { found.filter_map(item => item) }
 
 fn BankEntry.as_candidate(self, id: Str, recent_uses: Size) -> Candidate? {
   if @is_retired { return none }

@@ -1,5 +1,5 @@
 // The stored data, and the rules that every change to it has to follow.
-part bank, sittings
+part bank, privacy, sittings
 
 import error
 import server/saved_state { Tx }
@@ -11,6 +11,7 @@ import ./fit { Tally }
 import ./plan { Logits, Name, Plan }
 import ./question { Question }
 import ./selection { Candidate }
+import ./student_replies as replies { NewAnswer, StudentView }
 
 pub type State {
   plans: store.Table<Text, Plan> = store.Table(),  // by id, so the last one is in force

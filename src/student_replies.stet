@@ -1,4 +1,5 @@
 // Everything that a student is sent about their tests, as a function of the stored data.
+// privacy.stet proves what it doesn't depend on, so add any new reply to its `Call`.
 import json { Json }
 import ./access
 import ./attempt { Attempt, Progress }
@@ -38,8 +39,35 @@ pub fn view(id: Str, attempt: Attempt) -> StudentView {
 }
 
 pub fn list(state: State, student: Str, wanted: Wanted) -> Page<StudentView> {
+  // Each item is the view of one of the student's own tests.
+  claim every item in result.items { state.attempts.row(item.id)?.student == student }
+  claim every item in result.items {
+    if state.attempts.row(item.id) is some(own) and item_for(item.id, own) returns some(shown) {
+      item == shown
+    }
+  }
+
   rows = state.attempts.all_with_key(it => it.student, student).reversed()
-  Page.of(rows.page(wanted.from, wanted.limit, (id, attempt) => some(view(id, attempt))))
+  prove every id: Text {
+    if rows.plan.rows.get(id) is some(row) {
+      state.attempts.row(id) is some(own) and identical(own, row)
+    }
+  }
+
+  prove every id: Text {
+    if rows.plan.rows.get(id) is some(row) { row.student == student }
+  }
+
+  page = rows.page(wanted.from, wanted.limit, item_for)
+  prove every item in page.items { state.attempts.row(item.id)?.student == student }
+  Page.of(page)
+}
+
+// A claim about a page can call this and not `view`, since it's optional.
+fn item_for(id: Str, attempt: Attempt) -> StudentView? {
+  claim if result is some(item) { item.id == id }
+
+  view(id, attempt)
 }
 
 pub fn show(state: State, student: Str, id: Str) -> StudentView {
