@@ -1,6 +1,9 @@
 # Notes
 
 ## Open questions
+- **How many students should teachers place?** With six classes and the default settings it's most of
+  them, and a class that's 1 logit wide is never clear (README.md has the figures). The defaults stay,
+  since a lower confidence means more wrong classes. That choice is the school's, in its plan.
 - **May a teacher place a student whose test missed a skill's minimum?** That happens only if staff
   retire questions, or move them to another skill, during the test. The spec says that no placement is
   made, so teachers are held to it too: the test is marked for them, and they can only cancel it and

@@ -74,6 +74,23 @@ to 6. A student knows half of the answers at their own level, and guesses at the
 | `rest_after` | 5 | A question rests while it's this many of the school's last 500 asked |
 | `close_margin` | 0.75 | A placement this near a boundary is a close call |
 
+### How wide the classes can be
+
+A narrow class takes many answers to make clear. These figures are for 600 simulated students, spread
+evenly from -4 to 4, who behave as the model says. The bank has 200 truly rated questions of four
+choices, and a test has at most 40 of them. Whoever isn't placed goes to a teacher.
+
+| Classes | Width of an inner class | `confidence_percent` | Placed | Of those, in their true class |
+|-|-|-|-|-|
+| 3 | 3 | 90 | 490 (82%) | 460 (94%) |
+| 6 | 1.5 | 90 | 181 (30%) | 162 (just under 90%) |
+| 6 | 1.5 | 80 | 461 (77%) | 359 (78%) |
+| 6 | 1 | 90 | 227 (38%), all in the lowest or highest class | 219 (96%) |
+
+So with six classes and the defaults, teachers place most students. `confidence_percent` is the
+model's own belief, and the share of right placements can fall a little short of it. At 90, nobody was
+placed more than one class off.
+
 The bank holds up to 10,000 questions, each with 2 to 10 choices. With a full bank of the longest
 ones, an answer takes about 12 ms and the server about 175 MB.
 
@@ -95,8 +112,8 @@ ones, an answer takes about 12 ms and the server about 175 MB.
 The rules about repeats, kept answers and who changes what are also checked at every write.
 
 **Only tested:**
-- The estimates, which are compared with a separate calculation, and tried on 600 simulated students
-  who behave as the model says. At least 90% of those who are placed get their true class.
+- The estimates, which are compared with a separate calculation, and tried on simulated students under
+  the four plans in the table above.
 - Choosing the most revealing question, taking turns among skills, and resting.
 - Which tests are close calls, which questions are misfits, and what the replies say.
 - Who may read what, and the rules about accounts.

@@ -3,15 +3,32 @@
 import random
 import ./attempt { Attempt }
 import ./fit { Verdict }
-import ./plan { Plan }
+import ./plan { Level, Plan }
 import ./samples
 import ./state { State }
 
 data Student { level: F64, attempt: Attempt }
 
+// The middle class is 3 logits wide.
+fn three_classes() -> Plan { Plan { ..samples.plan(), max_questions: 40 } }
+
+// The four middle classes are each `width` logits wide.
+fn six_classes(width: Level) -> Plan {
+  Plan {
+    ..three_classes(),
+    classes: ["A1", "A2", "B1", "B2", "C1", "C2"],
+    boundaries: [-width * 2, -width, 0, width, width * 2],
+  }
+}
+
 // `errors` has how much harder than their ratings some questions really are.
-fn run_intake(edit state: State, size: Int, errors: Map<Text, F64>) -> List<Student> {
-  state.set_plan("plan", Plan { ..samples.plan(), max_questions: 40 })
+fn run_intake(
+  edit state: State,
+  size: Int,
+  errors: Map<Text, F64>,
+  plan: Plan = three_classes(),
+) -> List<Student> {
+  state.set_plan("plan", plan)
   for number, question in samples.bank(100) { state.add_question("q{number}", question) }
 
   var rng = random.new(1), students = List<Student>()
@@ -31,7 +48,7 @@ fn run_intake(edit state: State, size: Int, errors: Map<Text, F64>) -> List<Stud
 }
 
 fn Student.true_class(self) -> Int {
-  if @level < -1.5 { 0 } else if @level < 1.5 { 1 } else { 2 }
+  @attempt.plan.boundaries.count(boundary => F64(boundary) <= @level)
 }
 
 fn Student.is_within_two_uncertainties(self) -> Bool {
@@ -45,7 +62,7 @@ fn misfits(state: State) -> List<(Text, Verdict)> {
   })
 }
 
-test "with true ratings, placements are reliable, tests are short and no question is overused or flagged" {
+test "with three classes and true ratings, placements are reliable, tests are short and no question is overused or flagged" {
   set_time_limit(120s)
   var school = state.empty()
   students = run_intake(edit school, 600, Map())
@@ -65,4 +82,48 @@ test "the questions whose ratings are wrong are flagged, and no others" {
   var school = state.empty()
   _ = run_intake(edit school, 600, Map.of_pairs([("q70", 2.0), ("q121", -2.0)]))
   expect misfits(school) == [("q121", :easier_than_rated), ("q70", :harder_than_rated)]
+}
+
+// Runs an intake of 600, checks what has to hold under any plan, and returns those who were placed.
+fn placed_under(plan: Plan) -> List<Student> {
+  var school = state.empty()
+  students = run_intake(edit school, 600, Map(), plan)
+  expect students.count(student => student.is_within_two_uncertainties()) >= 600 * 93 / 100
+
+  placed = students.filter(student => student.attempt.status is :placed(_))
+  waiting = school.close_calls().values().count(attempt => attempt.status is :needs_teacher(_))
+  expect placed.size + waiting == 600
+  placed
+}
+
+// How many classes away from their true one a student was placed.
+fn Student.miss(self) -> Int {
+  ((@attempt.status.class() else panic("they were placed")) - @true_class()).abs()
+}
+
+// The limits in these three tests lie just outside the figures in README.md's table.
+test "with six classes of 1.5 logits, most students go to a teacher and nobody is placed far off" {
+  set_time_limit(5m)
+  placed = placed_under(six_classes(1.5))
+  expect 170 <= placed.size <= 200
+  expect placed.count(student => student.miss() == 0) * 100 >= placed.size * 89
+  expect placed.all(student => student.miss() <= 1)
+  expect Set.of(placed.map(student => student.attempt.status.class())).size == 6
+}
+
+test "a lower confidence places more students, and gets more of them wrong" {
+  set_time_limit(5m)
+  placed = placed_under(Plan { ..six_classes(1.5), confidence_percent: 80 })
+  expect 450 <= placed.size <= 480
+  expect placed.count(student => student.miss() == 0) * 100 >= placed.size * 77
+  expect placed.count(student => student.miss() > 1) <= 3
+}
+
+test "40 questions can't make a class of 1 logit clear, so only the outer classes are given" {
+  set_time_limit(5m)
+  placed = placed_under(six_classes(1))
+  expect 215 <= placed.size <= 245
+  expect placed.all(student => student.attempt.status is :placed(0) | :placed(5))
+  expect placed.count(student => student.miss() == 0) * 100 >= placed.size * 95
+  expect placed.all(student => student.miss() <= 1)
 }
