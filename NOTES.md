@@ -35,7 +35,10 @@
 - Skills that are short of their minimum go first. Otherwise the skill with the fewest questions does.
 - A question is suitable if it reveals at least half as much as its skill's best. If all the suitable
   ones are resting, the least used is asked anyway.
-- Students see their status and class, but no marks, estimates or teachers' notes.
+- Students see their status and class, but no marks, estimates or teachers' notes. An easier or harder
+  next question can still hint at how the last answer went.
+- Other students affect a test only by making questions rest. So with a very low `rest_after`, a student
+  could work out which questions were asked lately, though not of whom.
 - A teacher can change the class of a finished test. Only the latest ruling is kept, and any ruling
   takes the test off the close calls.
 - A question is a misfit after at least 20 answers, if its right answers are 3 standard errors and

@@ -96,25 +96,47 @@ ones, an answer takes about 12 ms and the server about 175 MB.
 
 ## What's proved and what's tested
 
-**Proved,** taking the store and sign-in libraries on trust:
-- No route puts a question to a student who has met it, in this test or an earlier one. That goes by
-  the question's id. Refusing the same wording under a second id is only tested.
-- Nobody is placed, even by a teacher, before every skill has had its minimum.
-- The service places a student as soon as the minimums are met and a class's estimated chance has
-  reached the plan's confidence, and never otherwise. An answer that ends a test in any other way
-  marks it for a teacher. Working out those chances is only tested.
-- No test runs past `max_questions`, and no retired question is chosen.
-- An answer is taken only for the current question, is marked by the version that was shown, and is
-  never changed or removed.
-- Only its student answers a test. Only staff change the plan or the questions, place a student by
-  hand or cancel a test.
+The proofs take the store, the router and the sign-in library on trust. The numbers are those of the
+rules in NOTES.md.
 
-The rules about repeats, kept answers and who changes what are also checked at every write.
+**Proved:**
+1. No route puts a question to a student who has met it, in this test or an earlier one, or who has
+   met its wording under any id. A question is shown as the bank has it, and never once retired.
+   Every wording in the bank is reserved for its question, for good. Which wordings count as the same
+   is only tested.
+2. Nobody is placed, even by a teacher, before every skill has had its minimum.
+3. The service places a student as soon as the minimums are met and a class's estimated chance has
+   reached the plan's confidence, and never otherwise. That estimate is the model's result for the
+   test's own plan and all of its answers. The model's arithmetic is only tested. No test runs past
+   `max_questions`. An answer that ends a test without a class marks it for a teacher, and it's then
+   among the close calls until staff place or cancel it. Sending that list in pages is only tested.
+4. An answer is taken only for the current question, is marked and rated by the version that was
+   shown, and is never changed or removed. A test moves on only by one such answer, or by a ruling.
+5. Only its student answers a test. When a student reads, begins, resumes or answers one, the reply or
+   refusal doesn't depend on anyone else's tests, on the questions that they have met, on the
+   questions' statistics, or on a ruling's note, teacher or time. A student's list has only their own
+   tests, shown in the same way.
+6. Only staff change the plan or the questions, place a student by hand or cancel a test. They can
+   place one only once the test has ended, and a canceled test never changes again. Those replies to
+   a student don't depend on any right choice, with one exception: once an answer is saved, what
+   comes next depends on whether it was right. Every route needs staff, apart from a student's four,
+   signing in and out, changing one's password and `/healthz`.
+
+The proofs about replies (src/privacy.stet) trust each handler to pass the real caller and to send
+what it's given, and say nothing of timing. They leave out the count of recent uses, through which
+other students' tests do affect the choice of question.
+
+**Checked at every write:** that a test begins under the plan in force, and the other named rules in
+src/state.stet, which are proved too. Three things are proved from an empty store and never checked
+as the server runs: that each estimate is its test's own, that every wording is reserved, and that no
+wording comes twice.
 
 **Only tested:**
 - The estimates, which are compared with a separate calculation, and tried on simulated students under
   the four plans in the table above.
 - Choosing the most revealing question, taking turns among skills, and resting.
-- Which tests are close calls, which questions are misfits, and what the replies say.
-- Who may read what, and the rules about accounts.
+- Which placements are close calls, which questions are misfits, and what the replies say.
+- That the whole server keeps those secrets, including the length and order of a student's list. It's
+  run with and without a secret, and students have to be sent the same bytes by every route.
+- Which roles count as staff, and the rules about accounts.
 - That answers survive crashes, power cuts, a full disk and simultaneous requests.
