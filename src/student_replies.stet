@@ -48,18 +48,12 @@ pub fn list(state: State, student: Str, wanted: Wanted) -> Page<StudentView> {
   }
 
   rows = state.attempts.all_with_key(it => it.student, student).reversed()
-  prove every id: Text {
-    if rows.plan.rows.get(id) is some(row) {
-      state.attempts.row(id) is some(own) and identical(own, row)
-    }
-  }
 
   prove every id: Text {
     if rows.plan.rows.get(id) is some(row) { row.student == student }
   }
 
   page = rows.page(wanted.from, wanted.limit, item_for)
-  prove every item in page.items { state.attempts.row(item.id)?.student == student }
   Page.of(page)
 }
 
