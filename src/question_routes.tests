@@ -1,5 +1,6 @@
 import server/scenarios
 import ./plan { Plan }
+import ./question { Prompt }
 import ./samples
 import ./scenes { enrolled, school, sit, upload, with_server }
 
@@ -65,5 +66,22 @@ test "a question that everyone fails is flagged, and starts afresh when it's cor
 
     corrected = head.put("/questions/{id}", json.encode(Question { ..miskeyed, answer: 1 }))
     expect corrected.int_at("fit.answered") == 0 and not head.get("/misfits").contains(id)
+  })
+}
+
+test "a question can't come back with other spacing, other case or an invisible character"
+    with scenarios {
+  (first, again): (Prompt, Prompt) = each(
+    ("Où est le café ?", "Où est le café?"),
+    ("我 ___ 学生。", "我___学生。"),
+    ("Wo ist der Bahnhof?", "Wo ist der Bahn\u{ad}hof?"),
+    ("Işık ___ yanıyor.", "IŞIK ___ YANIYOR."),
+  )
+
+  with_server(() => {
+    head = school()
+    sample = samples.question("grammar", 0)
+    expect upload(head, [Question { ..sample, prompt: first }]).status() == 201
+    expect upload(head, [Question { ..sample, prompt: again }]).status() == 409
   })
 }
