@@ -60,13 +60,16 @@ fn State.check_skill(self, name: Str) {
 // put to a student who has already met it.
 fn State.reserve_wording(edit self, id: Str, question: Question) {
   fingerprint = question.fingerprint()
-  match @wordings.get(fingerprint) {
-    none => @wordings.insert(fingerprint, id)
-    some(owner) => if owner != id {
-      fail error.conflict(
-        "another question has, or once had, this wording",
-        code: "duplicate_question",
-      )
-    }
+  if @is_anothers(fingerprint, id) or @is_anothers(question.former_fingerprint(), id) {
+    fail error.conflict(
+      "another question has, or once had, this wording",
+      code: "duplicate_question",
+    )
   }
+
+  if not @wordings.has(fingerprint) { @wordings.insert(fingerprint, id) }
+}
+
+fn State.is_anothers(self, fingerprint: Str, id: Str) -> Bool {
+  @wordings.get(fingerprint) is some(owner) and owner != id
 }

@@ -28,8 +28,15 @@ pub fn Question.rating(self) -> Rating {
 }
 
 // Two questions have the same fingerprint if a student would take them for the same one: they
-// differ only in case, in spacing or in the order of their choices.
-pub fn Question.fingerprint(self) -> Text {
+// differ only in case, in spacing, in invisible characters or in the order of their choices.
+pub fn Question.fingerprint(self) -> Text { @digest(bare_letters) }
+
+// Older releases saved this fingerprint, and it's all that's left of a wording that they replaced.
+pub fn Question.former_fingerprint(self) -> Text {
+  @digest(text => unicode.name_key(unicode.words(text).join(" ")))
+}
+
+fn Question.digest(self, plain: fn(Str) -> Text) -> Text {
   lines = [plain(@prompt)] + @choices.map(choice => plain(choice)).sorted()
   codec.hex(sha256.sha256(lines.join("\n")))
 }
@@ -41,4 +48,9 @@ pub proof fn only_wording_counts(a: Question, b: Question) {
   claim a.fingerprint() == b.fingerprint()
 }
 
-fn plain(text: Str) -> Text { unicode.name_key(unicode.words(text).join(" ")) }
+// I is the capital of both i and the Turkish ı, and İ is the Turkish capital of i, so all four have
+// to count as one letter.
+fn bare_letters(text: Str) -> Text {
+  visible = unicode.split_where(text, c => c.is_space() or unicode.is_default_ignorable(c)).join("")
+  unicode.name_key(visible.replace("ı", "i")).replace("i\u{307}", "i")
+}

@@ -1,6 +1,8 @@
-fn worded(prompt: Prompt, choices: List<Choice>) -> Text {
-  Question { skill: "grammar", prompt, choices, answer: 0, difficulty: 0 }.fingerprint()
+fn written(prompt: Prompt, choices: List<Choice>) -> Question {
+  Question { skill: "grammar", prompt, choices, answer: 0, difficulty: 0 }
 }
+
+fn worded(prompt: Prompt, choices: List<Choice>) -> Text { written(prompt, choices).fingerprint() }
 
 test "case, spacing and the order of choices don't make a new question" {
   original = worded("Où est le café ?", ["ici", "là"])
@@ -82,7 +84,10 @@ test "no letter of any alphabet makes a new question by its case" {
 // Saved fingerprints can't be worked out again, since the bank drops a question's old wordings. So
 // if this ever changes, every question that's already been met can come back under a new id.
 test "a fingerprint is the same in every release" {
-  expect worded("Où est  le CAFÉ ?", ["Là", "ici"])
+  question = written("Où est  le CAFÉ ?", ["Là", "ici"])
+  expect question.fingerprint()
+    == "f5cd1b8d95f60e9bf8b923a9ee5b259f0cb76fc15fc925393e331fb1ae78a813"
+  expect question.former_fingerprint()
     == "524b04b149279486932001654616edd60805d4c550e0fb07f7eb382124933d7f"
 }
 

@@ -266,5 +266,13 @@ test "an answer to a question that has since been edited isn't tallied" {
   expect state.tally(edited).answered == 0 and state.tally(unedited).answered == 1
 }
 
+test "a wording that an older release reserved stays with its question" {
+  var state = stocked()
+  replaced = samples.question("grammar", 0, 99)
+  state.wordings.insert(replaced.former_fingerprint(), "q")
+  expect state.add_question("new", replaced) fails error.Error { status: 409, .. }
+  expect state.edit_question("q", replaced) succeeds
+}
+
 // For other files' tests, which can't build a State.
 pub fn empty() -> State { State {} }
