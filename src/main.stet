@@ -7,6 +7,7 @@ import server/auth
 import server/config
 import server/http
 import server/members
+import server/rules
 import server/saved_state
 import ./access { Role }
 import ./accounts
@@ -39,6 +40,12 @@ fn sign_in(request: http.SignInRequest) -> auth.SignIn<Text> {
   members.identify_caller(request, database.members())
 }
 
+fn reserve_wordings() {
+  for twin in database.change(rules.no_caller(), (state, _) => state.reserve_bank_wordings()) {
+    Log.line("question {twin.id} repeats question {twin.original_id}, so staff should retire it")
+  }
+}
+
 // HOSTS lists the names that the server answers to, and DATA is the folder for its data.
 fn main() {
   system.private_file_modes()  // so that this machine's other users can't read what it saves
@@ -55,6 +62,7 @@ fn main() {
   http_config.validate(host)
   with saved_state.Store = database.open() {
     members.add_admin_from_env("ADMIN_NAME", "ADMIN_PASSWORD", database, role: Role.admin.rank)
+    reserve_wordings()
     cores.each(config.core_count(port), _ => {
       http.serve(
         host,

@@ -3,7 +3,7 @@ import json
 import tasks
 import server/access_test { Customer }
 import server/request_search
-import server/scenarios { Reply, TestClient, as_user }
+import server/scenarios { Reply, TestClient, as_user, kill, set_disk_fault, start }
 import ./samples
 import ./scenes { enrolled, logged_in, respond, sit, stocked_school, upload, with_server }
 import ./plan { Plan }
@@ -91,4 +91,15 @@ test "no sequence of requests breaks a rule or causes a panic" (seed: request_se
     with scenarios {
   set_time_limit(5m)
   request_search.run(with_stocked_school, seed, set_up_student)
+}
+
+test "the server starts on a full disk, and students can still read their tests" with scenarios {
+  with_server(() => {
+    ann = enrolled(stocked_school(per_skill: 5), "ann")
+    shown = ann.post("/me/tests", "")
+    kill()
+    set_disk_fault(:full)
+    start([])
+    expect ann.get("/me/tests/{shown.text_at("id")}").body == shown.body
+  })
 }

@@ -274,5 +274,27 @@ test "a wording that an older release reserved stays with its question" {
   expect state.edit_question("q", replaced) succeeds
 }
 
+test "a bank from an older release has its wordings reserved, and its twins named until retired" {
+  var state = State {}
+  state.set_plan("1", samples.plan())
+  sample = samples.question("grammar", 0)
+  for (id, prompt) in [("a", "Ça va ?"), ("b", "Ça  va\u{200b} ?"), ("c", "Et toi ?")] {
+    question = Question { ..sample, prompt }
+    state.questions.insert(id, BankEntry { question })
+    state.wordings.insert(question.former_fingerprint(), id)
+  }
+
+  for _ in 0..2 {
+    expect state.reserve_bank_wordings() == [Twin { id: "b", original_id: "a" }]
+  }
+
+  state.set_retired("b", true)
+  expect state.reserve_bank_wordings() == []
+
+  again = Question { ..sample, prompt: "Et toi?" }
+  expect state.add_question("d", again) fails error.Error { status: 409, .. }
+  expect state.edit_question("c", again) succeeds
+}
+
 // For other files' tests, which can't build a State.
 pub fn empty() -> State { State {} }
