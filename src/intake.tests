@@ -21,19 +21,23 @@ fn six_classes(width: Level) -> Plan {
   }
 }
 
+// The students' true levels are spread evenly over this range.
+data Levels { low: F64, high: F64 }
+
 // `errors` has how much harder than their ratings some questions really are.
 fn run_intake(
   edit state: State,
   size: Int,
   errors: Map<Text, F64>,
   plan: Plan = three_classes(),
+  levels: Levels = Levels { low: -4.0, high: 4.0 },
 ) -> List<Student> {
   state.set_plan("plan", plan)
   for number, question in samples.bank(100) { state.add_question("q{number}", question) }
 
   var rng = random.new(1), students = List<Student>()
   for number in 0..size {
-    (id, level) = ("s{number}", rng.float() * 8.0 - 4.0)
+    (id, level) = ("s{number}", levels.low + rng.float() * (levels.high - levels.low))
     var attempt = state.start_attempt(id, id, Moment.epoch())
     while attempt.current_question() is some(asked) {
       difficulty = F64(asked.question.difficulty) + (errors.get(asked.id) else 0.0)
@@ -82,6 +86,14 @@ test "the questions whose ratings are wrong are flagged, and no others" {
   var school = state.empty()
   _ = run_intake(edit school, 600, Map.of_pairs([("q70", 2.0), ("q121", -2.0)]))
   expect misfits(school) == [("q121", :easier_than_rated), ("q70", :harder_than_rated)]
+}
+
+// Luck alone flags about one question in 400.
+test "sound questions aren't flagged just because the newcomers are beginners" {
+  set_time_limit(120s)
+  var school = state.empty()
+  _ = run_intake(edit school, 600, Map(), levels: Levels { low: -6.0, high: -1.0 })
+  expect misfits(school).size <= 2
 }
 
 // Runs an intake of 600, checks what has to hold under any plan, and returns those who were placed.
