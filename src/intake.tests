@@ -96,6 +96,22 @@ test "sound questions aren't flagged just because the newcomers are beginners" {
   expect misfits(school).size <= 2
 }
 
+// How far each question's right answers are from those expected, in standard errors and squared,
+// on average. It's about 1 if nothing but luck is at work.
+fn mean_squared_gap(state: State) -> F64 {
+  tallies = state.questions.all().keys().map(id => state.tally(id)).filter(it => it.answered >= 20)
+  gaps = tallies.map(it => (F64(it.right) - it.expected_right).powi(2) / it.variance)
+  gaps.sum() / F64(gaps.size)
+}
+
+test "whoever the newcomers are, sound questions stray from their ratings only by luck" {
+  set_time_limit(5m)
+  (low, high) = each((-9.0, 0.0), (-4.0, -2.0), (-0.5, 0.5), (2.0, 5.0))
+  var school = state.empty()
+  _ = run_intake(edit school, 600, Map(), levels: Levels { low, high })
+  expect mean_squared_gap(school) <= 1.3
+}
+
 // Runs an intake of 600, checks what has to hold under any plan, and returns those who were placed.
 fn placed_under(plan: Plan) -> List<Student> {
   var school = state.empty()
