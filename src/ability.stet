@@ -50,13 +50,15 @@ pub type Belief { weights: List<F64> }
 pub fn Belief.new(plan: Plan, outcomes: [Outcome]) -> Belief {
   (low, high) = (F64(plan.boundaries[0]), F64(plan.boundaries[plan.boundaries.size - 1]))
   (center, spread) = ((low + high) / 2.0, max(2.0, (high - low) / 2.0))
-  var belief = Belief {
-    weights: List.filled_by(
-      cell_count,
-      cell => (-((cell_middle(cell) - center) / spread).powi(2) / 2.0).exp(),
-    ),
-  }
+  bell = List.filled_by(
+    cell_count,
+    cell => (-((cell_middle(cell) - center) / spread).powi(2) / 2.0).exp(),
+  )
+  Belief.after(bell, outcomes)
+}
 
+fn Belief.after(take prior: List<F64>, outcomes: [Outcome]) -> Belief {
+  var belief = Belief { weights: prior }
   belief.normalize()
   for outcome in outcomes { belief.reweigh(level => outcome.likelihood(level)) }
   belief
@@ -101,6 +103,31 @@ pub fn Belief.chance_from_others(self, outcome: Outcome) -> F64 {
   var others = copy self
   others.reweigh(level => 1.0 / outcome.likelihood(level))
   others.average(level => outcome.rating.right_chance(level))
+}
+
+// Where the school's recent students have been on the grid. The questions are judged by this, since
+// the plan's bell curve would expect too much of a school of beginners, and blame their questions.
+// It has no say in anyone's estimate or class.
+pub data Intake { weights: List<F64> = List.filled(cell_count, 0.0) }
+  where weights.size == cell_count
+
+// Each test takes this share of the weight, so the intake follows about the last 50.
+const newest_share = 0.02
+
+// The bell curve keeps this much weight, for a new school and for a student who is unlike the rest.
+const bell_share = 0.05
+
+// The belief about a student who is one of this intake.
+pub fn Intake.belief(self, plan: Plan, outcomes: [Outcome]) -> Belief {
+  bell = Belief(plan, [])
+  weights = List.filled_by(cell_count, cell => @weights[cell] + bell_share * bell.weights[cell])
+  Belief.after(weights, outcomes)
+}
+
+pub fn Intake.add(edit self, student: Belief) {
+  @weights = List.filled_by(cell_count, cell => {
+    (1.0 - newest_share) * @weights[cell] + newest_share * student.weights[cell]
+  })
 }
 
 pub fn to_logits(x: F64) -> Logits {

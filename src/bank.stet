@@ -39,7 +39,8 @@ pub fn State.tally(self, id: Str) -> Tally { @tallies.get(id) else Tally {} }
 // This waits for the end of a test, when the student's level is best known. An answer to a question
 // that has been edited since says nothing about the new revision.
 fn State.tally_answers(edit self, attempt: Attempt) {
-  belief = Belief(attempt.plan, attempt.outcomes())
+  belief = @intake.belief(attempt.plan, attempt.outcomes())
+  @intake.add(belief)
   for answer in attempt.answers {
     entry = @questions.get(answer.question_id) else panic("questions are never removed")
     if entry.revision != answer.revision { continue }

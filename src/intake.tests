@@ -96,6 +96,15 @@ test "sound questions aren't flagged just because the newcomers are beginners" {
   expect misfits(school).size <= 2
 }
 
+test "a wrong rating is still flagged among beginners" {
+  set_time_limit(120s)
+  var school = state.empty()
+  errors: Map<Text, F64> = Map.of_pairs([("q40", 2.0), ("q71", -2.0)])
+  _ = run_intake(edit school, 600, errors, levels: Levels { low: -6.0, high: -1.0 })
+  expect misfits(school).has(("q40", :harder_than_rated))
+  expect misfits(school).has(("q71", :easier_than_rated))
+}
+
 // How far each question's right answers are from those expected, in standard errors and squared,
 // on average. It's about 1 if nothing but luck is at work.
 fn mean_squared_gap(state: State) -> F64 {

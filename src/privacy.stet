@@ -152,6 +152,18 @@ pub fn tallies_are_secret(
   goes_unnoticed(edit state, student, call, changed => changed.tallies.put(id, other))
 }
 
+// So does the spread of the students' levels.
+pub fn intake_is_secret(
+  edit state: State,
+  student: Text,
+  call: Call,
+  other: Intake,
+) -> ProofOnly<Bool> fails nothing {
+  claim result
+
+  goes_unnoticed(edit state, student, call, changed => changed.intake = other)
+}
+
 // Which questions someone else has met would show their level.
 pub fn meetings_are_secret(
   edit state: State,

@@ -4,7 +4,7 @@ part bank, privacy, sittings
 import error
 import server/saved_state { Tx }
 import server/store
-import ./ability { Belief }
+import ./ability { Intake }
 import ./access { Role }
 import ./attempt { Asked, Attempt, Ruling }
 import ./fit { Tally }
@@ -18,6 +18,7 @@ pub type State {
   pub readonly questions: store.Table<Text, BankEntry> = store.Table(),
   wordings: store.Table<Text, Text> = store.Table(),  // a question's id, by fingerprint
   tallies: store.Table<Text, Tally> = store.Table(),  // by question, for its latest revision
+  intake: Intake = Intake {},
   pub readonly attempts: store.Table<Text, Attempt, store.InMemory, AttemptIndexes> = store.Table(),
   // the attempt's id, by student and question
   met: store.Table<(Text, Text), Text> = store.Table(),
@@ -39,6 +40,7 @@ pub State is saved_state.Stored {
       questions,
       wordings,
       tallies: _,
+      intake: _,
       attempts,
       met,
       recently_asked: _,
