@@ -1,6 +1,6 @@
 import server/scenarios
 import ./plan { Plan }
-import ./question { Prompt }
+import ./question { Choice, Prompt }
 import ./samples
 import ./scenes { enrolled, school, sit, upload, with_server }
 
@@ -83,5 +83,13 @@ test "a question can't come back with other spacing, other case or an invisible 
     sample = samples.question("grammar", 0)
     expect upload(head, [Question { ..sample, prompt: first }]).status() == 201
     expect upload(head, [Question { ..sample, prompt: again }]).status() == 409
+  })
+}
+
+test "a question can't have a wrong choice that looks just like the right one" with scenarios {
+  choices: List<Choice> = each(["lives", "lives "], ["café", "cafe\u{301}"])
+  with_server(() => {
+    head = school()
+    expect upload(head, [Question { ..samples.question("grammar", 0), choices }]).status() == 400
   })
 }
