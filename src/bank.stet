@@ -13,6 +13,7 @@ pub fn State.add_question(edit self, id: Str, take question: Question) {
   }
 
   @check_skill(question.skill)
+  spelling.check_distinct(question.choices, "choices")
   @reserve_wording(id, question)
   @questions.insert(id, BankEntry { question })
 }
@@ -23,6 +24,7 @@ pub fn State.edit_question(edit self, id: Str, take question: Question) {
   if question == entry.question { return }
   if question.skill != entry.question.skill { @check_skill(question.skill) }
 
+  spelling.check_distinct(question.choices, "choices")
   @reserve_wording(id, question)
   @questions.put(id, BankEntry { ..entry, question, revision: entry.revision + 1 })
   @tallies.remove(id)

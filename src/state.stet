@@ -11,6 +11,7 @@ import ./fit { Tally }
 import ./plan { Logits, Name, Plan }
 import ./question { Question }
 import ./selection { Candidate }
+import ./spelling
 import ./student_replies as replies { NewAnswer, StudentView }
 
 pub type State {
@@ -218,4 +219,8 @@ pub fn State.plan(self) -> Plan {
     else fail error.conflict("staff haven't set the skills and classes yet", code: "no_plan")
 }
 
-pub fn State.set_plan(edit self, id: Str, take plan: Plan) { @plans.insert(id, plan) }
+pub fn State.set_plan(edit self, id: Str, take plan: Plan) {
+  spelling.check_distinct(plan.skills.map(skill => skill.name), "skills")
+  spelling.check_distinct(plan.classes, "classes")
+  @plans.insert(id, plan)
+}
