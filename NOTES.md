@@ -9,11 +9,16 @@
   made, so teachers are held to it too: the test is marked for them, and they can only cancel it and
   ask for a retake.
 - **Who makes accounts?** Staff do, since a student with a second account would meet the same
-  questions again. Whoever sets a password can sign in with it until its owner changes it.
+  questions again. So any teacher can reset a student's password, sign in with it and answer their
+  test. The student is signed out, but the test doesn't show who answered.
+- **How alike must two questions be to count as one?** They may differ in case, spacing, invisible
+  characters and the order of their choices. So a second question that differs only as "a lot" does
+  from "alot" is refused. But one with ’ for ', a longer gap or one other choice counts as new, and a
+  student can meet both. Catching those would also refuse some fair questions on punctuation.
 - **How often may a student retake the test?** The spec gives no limit, so as often as there are
-  enough questions that they haven't met.
+  enough questions that they haven't met. One student can therefore read nearly the whole bank.
 - **Is anything ever erased?** No. An account can be disabled, but erasing a student would forget
-  which questions they have met.
+  which questions they have met. Retired questions still count toward the bank's 10,000.
 
 ## Rules that must always hold
 1. I never meet the same question twice, even on a retake.
@@ -25,8 +30,10 @@
 
 ## Other rules
 - A question counts as met once it's shown. Resuming a test shows the unanswered question again.
-- Questions that differ only in case, spacing or the order of their choices are the same question. A
-  wording can't be added again, even after its question is reworded or retired.
+- A wording can't be added again, even after its question is reworded or retired.
+- If a bank from an older release has a wording twice, the log names the extra question at each start.
+  Students can meet both until staff retire it.
+- No two choices, classes or skills may look the same. A difference in case is enough.
 - An edited question is still the same question, and its statistics start afresh.
 - A test keeps the plan that it began under, and the question on screen stays as it was shown.
 - A test doesn't begin unless the student has enough unmet questions for every minimum.
@@ -42,5 +49,7 @@
 - A teacher can change the class of a finished test. Only the latest ruling is kept, and any ruling
   takes the test off the close calls.
 - A question is a misfit after at least 20 answers, if its right answers are 3 standard errors and
-  half a logit from what its rating predicts. Answers count when their test runs to its end.
+  half a logit from what its rating predicts. Answers count when their test runs to its end. The
+  prediction allows for the levels of the school's recent students, which never affect a placement.
+- A suggested difficulty is rough. If students do no better than guessing, it can be far too high.
 - Staff can't take the test, and manage only the accounts of lower roles.

@@ -91,8 +91,11 @@ So with six classes and the defaults, teachers place most students. `confidence_
 model's own belief, and the share of right placements can fall a little short of it. At 90, nobody was
 placed more than one class off.
 
-The bank holds up to 10,000 questions, each with 2 to 10 choices. With a full bank of the longest
-ones, an answer takes about 12 ms and the server about 175 MB.
+Luck alone makes about one sound question in 400 a misfit, so read a question before you change it.
+
+The bank holds up to 10,000 questions, each with 2 to 10 choices, and one request adds up to 1,000 of
+them or 2 MB. With a full bank of the longest ones, an answer takes 12 to 30 ms, depending on the
+machine, and the server about 200 MB. It then starts in 1 s, or in 8 s if they're all in accented Greek.
 
 ## What's proved and what's tested
 
@@ -103,7 +106,7 @@ rules in NOTES.md.
 1. No route puts a question to a student who has met it, in this test or an earlier one, or who has
    met its wording under any id. A question is shown as the bank has it, and never once retired.
    Every wording in the bank is reserved for its question, for good. Which wordings count as the same
-   is only tested.
+   is only tested, and so is taking over a bank from an older release.
 2. Nobody is placed, even by a teacher, before every skill has had its minimum.
 3. The service places a student as soon as the minimums are met and a class's estimated chance has
    reached the plan's confidence, and never otherwise. That estimate is the model's result for the
@@ -112,10 +115,10 @@ rules in NOTES.md.
    among the close calls until staff place or cancel it. Sending that list in pages is only tested.
 4. An answer is taken only for the current question, is marked and rated by the version that was
    shown, and is never changed or removed. A test moves on only by one such answer, or by a ruling.
-5. Only its student answers a test. When a student reads, begins, resumes or answers one, the reply or
-   refusal doesn't depend on anyone else's tests, on the questions that they have met, on the
-   questions' statistics, or on a ruling's note, teacher or time. A student's list has only their own
-   tests, shown in the same way.
+5. Only its student's account answers a test, though staff can reset that account's password. When a
+   student reads, begins, resumes or answers one, the reply or refusal doesn't depend on anyone else's
+   tests, on the questions that others have met, on the statistics of questions and levels, or on a
+   ruling's note, teacher or time. A student's list has only their own tests, shown in the same way.
 6. Only staff change the plan or the questions, place a student by hand or cancel a test. They can
    place one only once the test has ended, and a canceled test never changes again. Those replies to
    a student don't depend on any right choice, with one exception: once an answer is saved, what
@@ -135,7 +138,10 @@ wording comes twice.
 - The estimates, which are compared with a separate calculation, and tried on simulated students under
   the four plans in the table above.
 - Choosing the most revealing question, taking turns among skills, and resting.
-- Which placements are close calls, which questions are misfits, and what the replies say.
+- That an uncertain test goes on while there are questions for it, and isn't sent to a teacher early.
+- Which placements are close calls, and what the replies say.
+- Which questions are misfits. That's tried on simulated intakes of weak, middling and strong students.
+- That choices, classes and skills which look the same are refused.
 - That the whole server keeps those secrets, including the length and order of a student's list. It's
   run with and without a secret, and students have to be sent the same bytes by every route.
 - Which roles count as staff, and the rules about accounts.
