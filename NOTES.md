@@ -1,24 +1,7 @@
 # Notes
 
 ## Open questions
-- **How many students should teachers place?** With six classes and the default settings it's most of
-  them, and a class that's 1 logit wide is never clear (README.md has the figures). The defaults stay,
-  since a lower confidence means more wrong classes. That choice is the school's, in its plan.
-- **May a teacher place a student whose test missed a skill's minimum?** That happens only if staff
-  retire questions, or move them to another skill, during the test. The spec says that no placement is
-  made, so teachers are held to it too: the test is marked for them, and they can only cancel it and
-  ask for a retake.
-- **Who makes accounts?** Staff do, since a student with a second account would meet the same
-  questions again. So any teacher can reset a student's password, sign in with it and answer their
-  test. The student is signed out, but the test doesn't show who answered.
-- **How alike must two questions be to count as one?** They may differ in case, spacing, invisible
-  characters and the order of their choices. So a second question that differs only as "a lot" does
-  from "alot" is refused. But one with ’ for ', a longer gap or one other choice counts as new, and a
-  student can meet both. Catching those would also refuse some fair questions on punctuation.
-- **How often may a student retake the test?** The spec gives no limit, so as often as there are
-  enough questions that they haven't met. One student can therefore read nearly the whole bank.
-- **Is anything ever erased?** No. An account can be disabled, but erasing a student would forget
-  which questions they have met. Retired questions still count toward the bank's 10,000.
+None.
 
 ## Rules that must always hold
 1. I never meet the same question twice, even on a retake.
@@ -27,6 +10,9 @@
 4. An answer that I gave is counted once, and is never changed or lost.
 5. Only I can answer my test, and only staff and I can see it.
 6. Only staff can change the questions, the classes or a placement, or see the right answers.
+7. Placing students together places my whole list or none of it, and never replaces a class that a
+   test already has.
+8. An enabled student who has a class is on that class's list once, and on no other.
 
 ## Other rules
 - A question counts as met once it's shown. Resuming a test shows the unanswered question again.
@@ -37,6 +23,10 @@
 - An edited question is still the same question, and its statistics start afresh.
 - A test keeps the plan that it began under, and the question on screen stays as it was shown.
 - A test doesn't begin unless the student has enough unmet questions for every minimum.
+- A test misses a minimum only if staff retire questions, or move them to another skill, during it.
+  It's marked for a teacher, who can only cancel it and ask for a retake.
+- A student may retake the test as often as there are enough questions that they haven't met, and so
+  can read nearly the whole bank.
 - A test never expires. Staff can cancel any test, for good, and it then gives no class.
 - A retake starts from no estimate, and leaves earlier tests and their classes as they are.
 - Skills that are short of their minimum go first. Otherwise the skill with the fewest questions does.
@@ -53,3 +43,12 @@
   prediction allows for the levels of the school's recent students, which never affect a placement.
 - A suggested difficulty is rough. If students do no better than guessing, it can be far too high.
 - Staff can't take the test, and manage only the accounts of lower roles.
+- Staff make the accounts. So any teacher can reset a student's password, sign in with it and answer
+  their test. The student is signed out, but the test doesn't show who answered.
+- Nothing is erased. An account can be disabled, and retired questions count toward the bank's 10,000.
+- Tests are older or newer by the order in which they began, even if the clock was set back between
+  them. `since` goes by each test's own `started`.
+- `since` applies to `current_class` too, so a class from an earlier intake shows as null. An empty
+  `since` or `min_percent` gets 400.
+- A class's name has to match exactly, so "a1" under one plan and "A1" under another are two classes.
+- A disabled student isn't waiting, so `POST /placements` refuses their test with `not_waiting`.

@@ -59,6 +59,16 @@ Choices are counted from 0. A list has `items` and `next`, and takes `?from=NEXT
 has an `error` code and a `message`. Send an `idempotency-key` header to retry a write safely. A test's
 `status` is `in_progress`, `placed`, `needs_teacher` or `canceled`.
 
+### When two questions count as one
+
+Two questions are the same if their prompts and choices differ only in case, spacing, invisible
+characters, how an accented letter was typed, or the order of the choices. Their skills, difficulties
+and right answers don't matter. The second gets 409 `duplicate_question`, even if it differs only as
+"a lot" does from "alot".
+
+Any other difference makes a new question, such as ’ for ', another accent, a longer gap (`____` for
+`___`) or one other choice. A student can then meet both.
+
 ## The plan
 
 Difficulties, boundaries and levels are in logits, with two decimal places. The first two run from -6
