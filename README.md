@@ -52,12 +52,25 @@ another shell, set up a very small school and take its test:
 | Staff | `GET /tests/:id` | The same, with every answer and the estimate after it |
 | Staff | `POST /tests/:id/placement` | `class`, and a `note` if wanted |
 | Staff | `POST /tests/:id/cancellation` | A `note`, or `{}` |
+| Staff | `GET /suggestions` | Each waiting student's likeliest `class` and its `percent`. Takes `min_percent` |
 | Staff | `GET /people`, `POST /people` | `name`, `password`, and `"role": "teacher"` if the admin wants one |
 | Staff | `PUT /people/:id/password`, `PUT /people/:id/access` | `password`, or `is_enabled` |
 
 Choices are counted from 0. A list has `items` and `next`, and takes `?from=NEXT&limit=50`. A refusal
 has an `error` code and a `message`. Send an `idempotency-key` header to retry a write safely. A test's
 `status` is `in_progress`, `placed`, `needs_teacher` or `canceled`.
+
+### Where a student stands
+
+Leave out disabled accounts, and tests that are in progress or canceled. Of the tests that remain, a
+student's class is that of their newest test that has one, and they're waiting if their newest test
+needs a teacher. So after a retake they can both have a class and be waiting.
+
+`/suggestions` lists the waiting students whose test has had every minimum, oldest test first, each
+with any `current_class`. On a tie it suggests the lowest class. A suggestion places nobody, and
+students never see it.
+
+To look at one intake, add `since=2027-01-04T00:00:00Z`. Tests begun before it are left out too.
 
 ### When two questions count as one
 

@@ -17,6 +17,15 @@ pub type Percent = Int where 0 <= it <= 100
 // that rounding never makes a class clear.
 pub data Estimate { level: Logits, uncertainty: Logits, class_percents: List<Percent> }
 
+// On a tie, it's the lowest of those classes.
+pub fn Estimate.likeliest_class(self) -> Size {
+  claim result < @class_percents.size
+  claim every percent in @class_percents { percent <= @class_percents[result] }
+  claim every lower in 0..result { @class_percents[lower] < @class_percents[result] }
+
+  @class_percents.find_max_by(percent => percent) else panic("a plan has classes")
+}
+
 pub fn Rating.guess_chance(self) -> F64 { 1.0 / F64(@choice_count) }
 
 fn Rating.knowing_chance(self, level: F64) -> F64 { 1.0 / (1.0 + (F64(@difficulty) - level).exp()) }

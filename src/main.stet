@@ -11,6 +11,7 @@ import server/rules
 import server/saved_state
 import ./access { Role }
 import ./accounts
+import ./class_routes
 import ./plan_routes
 import ./question_routes
 import ./review_routes
@@ -33,6 +34,7 @@ fn add_routes(edit router: http.Router<Text>) {
   question_routes.add_routes(edit router)
   student_routes.add_routes(edit router)
   review_routes.add_routes(edit router)
+  class_routes.add_routes(edit router)
   router.health("/healthz", () => true)
 }
 

@@ -1,0 +1,57 @@
+// Staff look over the suggested classes, confirm them together, and get the class lists.
+import json { Json }
+import server/http { Request, Staff }
+import server/verbs { Verbs }
+import ./ability { Percent }
+import ./paging { Page, Wanted }
+import ./standing { Scope }
+import ./state { database }
+
+pub fn add_routes(edit router: http.Router<Text>) {
+  router.read("GET /suggestions", list_suggestions)
+}
+
+// An empty `since` is refused, since it would bring in every earlier intake unnoticed.
+data Period { since: Moment? }
+Period is http.Query { null_is_none = false }
+
+fn Period.scope(self) -> Scope { Scope.of(database.members(), @since) }
+
+data Threshold is http.Query { min_percent: Percent = 0 }
+
+data SuggestionView {
+  test_id: Text,
+  student_id: Text,
+  student_name: Text,
+  class: Text,
+  percent: Int,
+  current_class: Text?,
+}
+
+SuggestionView is Json { writes_null = true }
+
+fn list_suggestions(
+  _: Staff<Text>,
+  request: Request,
+  period: Period,
+  threshold: Threshold,
+  wanted: Wanted,
+) -> Page<SuggestionView> {
+  scope = period.scope()
+  page = database.read(request, state => {
+    standing.suggestions(state, scope, threshold.min_percent, wanted)
+  })
+
+  // Names are looked up after the tests were read, so that every student is among them.
+  people = database.members()
+  items = page.items.map(suggestion => SuggestionView {
+    test_id: suggestion.test_id,
+    student_id: suggestion.student_id,
+    student_name: (people.get(suggestion.student_id) else panic("accounts are never removed")).name,
+    class: suggestion.class,
+    percent: suggestion.percent,
+    current_class: suggestion.current_class,
+  })
+
+  Page { items, next: page.next }
+}

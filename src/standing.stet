@@ -1,0 +1,85 @@
+// Where each student stands: the class that they have, and the test on which they wait for one.
+// It's worked out from the tests at each request, so it can't fall out of step with them.
+import server/members
+import ./ability { Percent }
+import ./attempt { Attempt }
+import ./paging { Page, Wanted }
+import ./state { State }
+
+// Which tests are looked at: those of enabled accounts that weren't begun before `since`.
+pub data Scope { disabled: Set<Text>, since: Moment? }
+
+pub fn Scope.of(people: members.Members, since: Moment? = none) -> Scope {
+  disabled = people.list().items.filter(member => member.disabled).map(member => member.id)
+  Scope { disabled: Set.of(disabled), since }
+}
+
+fn Scope.counts(self, attempt: Attempt) -> Bool {
+  if attempt.status is :asking(_) | :canceled(_) { return false }
+  if @since is some(moment) and attempt.started < moment { return false }
+  not @disabled.has(attempt.student)
+}
+
+fn Scope.counts_as_placed(self, attempt: Attempt) -> Bool {
+  attempt.status.class() is not none and @counts(attempt)
+}
+
+// Ids are in the order that the tests began. This stops at the first match, so asking it of each of
+// a student's tests takes one pass over them, however many retakes there are.
+fn has_newer_test(state: State, student: Str, id: Str, matches: fn(Attempt) -> Bool) -> Bool {
+  for row in state.attempts.all_with_key(it => it.student, student).after(id) {
+    if row.read(matches) { return true }
+  }
+
+  false
+}
+
+fn is_waiting_on(state: State, scope: Scope, id: Str, attempt: Attempt) -> Bool {
+  attempt.status is :needs_teacher(_)
+    and scope.counts(attempt)
+    and not has_newer_test(state, attempt.student, id, newer => scope.counts(newer))
+}
+
+fn current_class(state: State, scope: Scope, student: Str) -> Text? {
+  for row in state.attempts.all_with_key(it => it.student, student).reversed() {
+    if row.read(attempt => scope.counts_as_placed(attempt)) {
+      return row.read(attempt => attempt.class_name())
+    }
+  }
+
+  none
+}
+
+pub data Suggestion {
+  test_id: Text,
+  student_id: Text,
+  class: Text,
+  percent: Percent,
+  current_class: Text?,
+}
+
+fn suggestion_for(state: State, scope: Scope, id: Str, attempt: Attempt) -> Suggestion? {
+  if attempt.status is :needs_teacher(:minimum_not_met) { return none }
+  if not is_waiting_on(state, scope, id, attempt) { return none }
+
+  likeliest = attempt.estimate.likeliest_class()
+  Suggestion {
+    test_id: id,
+    student_id: attempt.student,
+    class: attempt.plan.classes[likeliest],
+    percent: attempt.estimate.class_percents[likeliest],
+    current_class: current_class(state, scope, attempt.student),
+  }
+}
+
+pub fn suggestions(
+  state: State,
+  scope: Scope,
+  min_percent: Percent,
+  wanted: Wanted,
+) -> Page<Suggestion> {
+  Page.of(state.attempts.all().page(wanted.from, wanted.limit, (id, attempt) => {
+    suggestion = try suggestion_for(state, scope, id, attempt)
+    if suggestion.percent >= min_percent { some(suggestion) } else { none }
+  }))
+}
