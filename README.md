@@ -53,6 +53,7 @@ another shell, set up a very small school and take its test:
 | Staff | `POST /tests/:id/placement` | `class`, and a `note` if wanted |
 | Staff | `POST /tests/:id/cancellation` | A `note`, or `{}` |
 | Staff | `GET /suggestions` | Each waiting student's likeliest `class` and its `percent`. Takes `min_percent` |
+| Staff | `POST /placements` | 1 to 1,000 `placements`, each a `test_id` and a `class`, and a `note` if wanted |
 | Staff | `GET /people`, `POST /people` | `name`, `password`, and `"role": "teacher"` if the admin wants one |
 | Staff | `PUT /people/:id/password`, `PUT /people/:id/access` | `password`, or `is_enabled` |
 
@@ -69,6 +70,11 @@ needs a teacher. So after a retake they can both have a class and be waiting.
 `/suggestions` lists the waiting students whose test has had every minimum, oldest test first, each
 with any `current_class`. On a tie it suggests the lowest class. A suggestion places nobody, and
 students never see it.
+
+`/placements` places waiting students, in any class of their test's own plan. If an entry is refused,
+nothing changes, and `field` names the first one, such as `placements[2]`. The reasons, in order, are
+404 `not_found`, 409 `not_waiting`, 409 `minimum_not_met` and 400 `unknown_class`. After `not_waiting`,
+read the suggestions again, since a colleague may have ruled or the student may have finished a retake.
 
 To look at one intake, add `since=2027-01-04T00:00:00Z`. Tests begun before it are left out too.
 

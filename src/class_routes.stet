@@ -1,14 +1,19 @@
 // Staff look over the suggested classes, confirm them together, and get the class lists.
 import json { Json }
-import server/http { Request, Staff }
+import server/http { Request, Response, Staff }
 import server/verbs { Verbs }
 import ./ability { Percent }
+import ./attempt { Note, Ruling }
 import ./paging { Page, Wanted }
-import ./standing { Scope }
+import ./standing { Placement, Scope }
 import ./state { database }
 
 pub fn add_routes(edit router: http.Router<Text>) {
   router.read("GET /suggestions", list_suggestions)
+
+  router.with(http.Options { max_body: 2_000_000, cpu: 1s }, group => {
+    group.write("POST /placements", place_together)
+  })
 }
 
 // An empty `since` is refused, since it would bring in every earlier intake unnoticed.
@@ -54,4 +59,17 @@ fn list_suggestions(
   })
 
   Page { items, next: page.next }
+}
+
+data Batch is Json { placements: List<Placement>, note: Note = "" }
+  where 1 <= placements.size <= 1_000, "needs 1 to 1,000 placements"
+
+data Placed is Json { placed: Int }
+
+fn place_together(caller: Staff<Text>, request: Request, batch: Batch) -> Response {
+  database.write(request, caller, (state, tx) => {
+    ruling = Ruling { teacher_id: tx.user_id, at: tx.now, note: batch.note }
+    standing.place_together(edit state, Scope.of(tx.members), batch.placements, ruling)
+    http.json_of(200, Placed { placed: batch.placements.size })
+  })
 }

@@ -1,4 +1,5 @@
-import server/scenarios { Reply, TestClient, wait }
+import tasks
+import server/scenarios { Reply, TestClient, kill, start, wait }
 import ./plan { Plan, Skill }
 import ./samples
 import ./scenes { enrolled, respond, school, upload, with_server }
@@ -66,6 +67,24 @@ fn place_one(staff: TestClient, test_id: Str, class: Str) -> Reply {
   staff.post("/tests/{test_id}/placement", json.object().put("class", class).finish())
 }
 
+fn place_all(staff: TestClient, entries: [(Text, Text)], note: Str = "January") -> Reply {
+  placements = entries.map(((test_id, class)) => Placement { test_id, class })
+  staff.post("/placements", json.object().put("placements", placements).put("note", note).finish())
+}
+
+fn School.place_three(self, staff: TestClient) -> Reply {
+  place_all(staff, [(@ann.test_id, "B1"), (@bo.test_id, "A2"), (@cy.test_id, "A1")])
+}
+
+fn refusal(reply: Reply) -> Text {
+  "{reply.status()} {reply.text_at("error")} {reply.text_at("field")}"
+}
+
+fn set_enabled(staff: TestClient, student: Student, is_enabled: Bool) {
+  body = json.object().put("is_enabled", is_enabled).finish()
+  expect staff.put("/people/{student.id}/access", body).status() == 204
+}
+
 fn started(staff: TestClient, test_id: Str) -> Text {
   staff.get("/tests/{test_id}").text_at("test.started")
 }
@@ -84,6 +103,7 @@ test "each waiting student's likeliest class is suggested, and that places nobod
     own = ann.client.get("/me/tests/{ann.test_id}")
     expect own.text_at("status") == "needs_teacher" and own.json_at("class") == "null"
     expect ann.client.get("/suggestions").status() == 403
+    expect place_all(ann.client, [(ann.test_id, "B1")]).status() == 403
   })
 }
 
@@ -108,6 +128,8 @@ test "a finished retake replaces its student's suggestion, and `since` leaves ou
     expect suggested(head) == ["ann B1 61 null", "bo A1 41 null", "cy B1 61 null"]
     expect lines(head.get("/close-calls"), ["id"]).has(cy.test_id)
 
+    expect refusal(place_all(head, [(cy.test_id, "A1")])) == "409 not_waiting placements[0]"
+
     since = "since={started(head, retake)}"
     expect lines(head.get("/suggestions?{since}"), ["test_id"]) == [retake]
 
@@ -128,9 +150,94 @@ fn cut_short(head: TestClient) -> Text {
   shown.text_at("id")
 }
 
-test "nothing is suggested for a test that missed a minimum" {
-  with_three_waiting((School { head, .. }) => {
-    _ = cut_short(head)
+test "a test that missed a minimum is neither suggested nor placed" {
+  with_three_waiting((School { head, ann, .. }) => {
+    missed = cut_short(head)
+    expect refusal(place_all(head, [(ann.test_id, "B1"), (missed, "A1")]))
+      == "409 minimum_not_met placements[1]"
+    expect refusal(place_all(head, [(missed, "C2")])) == "409 minimum_not_met placements[0]"
     expect suggested(head) == ["ann B1 61 null", "bo A1 41 null", "cy A1 71 null"]
+  })
+}
+
+test "a teacher places several students together, and that outlasts a restart" {
+  with_three_waiting(intake => {
+    tom = enrolled(intake.head, "tom", "teacher")
+    tom_id = tom.get("/people").text_at("items.4.id")
+    reply = intake.place_three(tom)
+    expect reply.status() == 200 and reply.int_at("placed") == 3
+
+    for _ in 0..2 {
+      expect lines(tom.get("/tests"), ["student_name", "class", "ruling.teacher_id", "ruling.note"])
+        == ["cy A1 {tom_id} January", "bo A2 {tom_id} January", "ann B1 {tom_id} January"]
+      expect intake.bo.client.get("/me/tests/{intake.bo.test_id}").text_at("class") == "A2"
+      expect suggested(tom) == [] and tom.get("/close-calls").int_at("items.size") == 0
+      kill()
+      start([])
+    }
+  })
+}
+
+test "one refused entry refuses the whole list, and is named" {
+  with_three_waiting(intake => {
+    School { head, ann, bo, cy } = intake
+    expect place_one(enrolled(head, "tom", "teacher"), bo.test_id, "A1").status() == 200
+    set_enabled(head, cy, false)
+    before = head.get("/tests").body
+
+    expect refusal(intake.place_three(head)) == "409 not_waiting placements[1]"
+    refused: List<(Text, Text, Text)> = [
+      (ann.test_id, "B1", "409 not_waiting"),
+      (bo.test_id, "C2", "409 not_waiting"),
+      (cy.test_id, "A1", "409 not_waiting"),
+      ("", "C2", "404 not_found"),
+      ("x".repeat(40_000), "A1", "404 not_found"),
+    ]
+
+    for (test_id, class, reason) in refused {
+      expect refusal(place_all(head, [(ann.test_id, "B1"), (test_id, class), ("later", "A1")]))
+        == "{reason} placements[1]"
+    }
+
+    set_enabled(head, cy, true)
+    for class in ["C2", "a1", ""] {
+      expect refusal(place_all(head, [(ann.test_id, "B1"), (cy.test_id, class)]))
+        == "400 unknown_class placements[1]"
+    }
+
+    for size in [0, 1_001] {
+      expect place_all(head, List.filled(size, (ann.test_id, "B1"))).status() == 400
+    }
+
+    expect head.get("/tests").body == before
+    expect suggested(head) == ["ann B1 61 null", "cy A1 71 null"]
+  })
+}
+
+test "of two teachers who place the same student at once, one places a whole list and one nobody" {
+  with_three_waiting((School { head, ann, bo, cy }) => {
+    staff = [head, enrolled(head, "tom", "teacher")]
+    lists: List<List<(Text, Text)>> = [
+      [(ann.test_id, "A1"), (bo.test_id, "A1")],
+      [(cy.test_id, "B1"), (bo.test_id, "B1")],
+    ]
+    replies = simulate(only: [], () => tasks.map_index(2, i => place_all(staff[i], lists[i])))
+
+    expect replies.map(reply => reply.status()).sorted() == [200, 409]
+    classes = lines(head.get("/tests"), ["class"]).join(" ")
+    expect classes == if replies[0].status() == 200 { "null A1 A1" } else { "B1 B1 null" }
+  })
+}
+
+// Each run has a different fault: a crash, a power loss, a full disk or a failed sync.
+test "whatever fails, a list is placed whole or not at all, and a retry places it once" {
+  with_three_waiting(intake => {
+    staff = intake.head.with_header("idempotency-key", "January")
+    reply = simulate(() => intake.place_three(staff))
+
+    classes = lines(intake.head.get("/tests"), ["class"]).join(" ")
+    expect classes == "A1 A2 B1" or (classes == "null null null" and reply.end is not :status(200))
+    expect intake.place_three(staff).int_at("placed") == 3
+    expect lines(intake.head.get("/tests"), ["class"]) == ["A1", "A2", "B1"]
   })
 }

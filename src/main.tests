@@ -7,6 +7,7 @@ import server/scenarios { Reply, TestClient, as_user, kill, set_disk_fault, star
 import ./samples
 import ./scenes { enrolled, logged_in, respond, sit, stocked_school, upload, with_server }
 import ./plan { Plan }
+import ./standing { Placement }
 
 test "of several requests at once, one begins the test and one answers its question"
     with scenarios {
@@ -50,7 +51,7 @@ test "whatever fails, an acknowledged answer is kept and a retry doesn't count i
 
 fn with_stocked_school(scene: fn()) {
   with_server(() => {
-    _ = stocked_school(per_skill: 8, plan: Plan { ..samples.plan(), max_questions: 5 })
+    _ = stocked_school(per_skill: 11, plan: Plan { ..samples.plan(), max_questions: 5 })
     scene()
   })
 }
@@ -61,7 +62,7 @@ fn add_two_questions(staff: TestClient) {
   expect upload(staff, questions).status() == 201
 }
 
-// A student with one test that a teacher has decided, one that's canceled and one in progress.
+// A student with two tests that a teacher has decided, one that's canceled and one in progress.
 fn set_up_student(name: Str) -> Customer {
   head = logged_in("head")
   add_two_questions(head)
@@ -69,6 +70,9 @@ fn set_up_student(name: Str) -> Customer {
   change = json.object().put("old_password", "{name} password").put("password", "{name} password")
   student = as_user(name).with_login(enrolled(head, name).put("/me/password", change.finish()))
   expect head.post("/tests/{sit(student, 1.5).id}/placement", `{"class":"B"}`).status() == 200
+  placements = [Placement { test_id: sit(student, 1.5).id, class: "B" }]
+  together = json.object().put("placements", placements).put("note", "January")
+  expect head.post("/placements", together.finish()).status() == 200
   abandoned = student.post("/me/tests", "").text_at("id")
   expect head.post("/tests/{abandoned}/cancellation", `{"note":"ill"}`).status() == 200
   expect respond(student, student.post("/me/tests", ""), 1).status() == 200

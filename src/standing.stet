@@ -1,8 +1,10 @@
 // Where each student stands: the class that they have, and the test on which they wait for one.
 // It's worked out from the tests at each request, so it can't fall out of step with them.
+import error
+import json { Json }
 import server/members
 import ./ability { Percent }
-import ./attempt { Attempt }
+import ./attempt { Attempt, Ruling }
 import ./paging { Page, Wanted }
 import ./state { State }
 
@@ -82,4 +84,25 @@ pub fn suggestions(
     suggestion = try suggestion_for(state, scope, id, attempt)
     if suggestion.percent >= min_percent { some(suggestion) } else { none }
   }))
+}
+
+pub data Placement is Json { test_id: Text, class: Text }
+
+// Call this in one change. If it fails, that's what undoes the entries before the refused one.
+pub fn place_together(edit state: State, scope: Scope, placements: [Placement], ruling: Ruling) {
+  for index, placement in placements {
+    place_waiting(edit state, scope, placement, ruling) catch e {
+      fail error.with_field(e, "placements[{index}]")
+    }
+  }
+}
+
+// A test that an earlier entry placed is no longer waiting, so this also refuses a repeat.
+fn place_waiting(edit state: State, scope: Scope, placement: Placement, ruling: Ruling) {
+  attempt = error.found(state.attempts.get(placement.test_id))
+  if not is_waiting_on(state, scope, placement.test_id, attempt) {
+    fail error.conflict("its student isn't waiting on this test", code: "not_waiting")
+  }
+
+  _ = state.place(placement.test_id, placement.class, ruling)
 }
