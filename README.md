@@ -54,6 +54,8 @@ another shell, set up a very small school and take its test:
 | Staff | `POST /tests/:id/cancellation` | A `note`, or `{}` |
 | Staff | `GET /suggestions` | Each waiting student's likeliest `class` and its `percent`. Takes `min_percent` |
 | Staff | `POST /placements` | 1 to 1,000 `placements`, each a `test_id` and a `class`, and a `note` if wanted |
+| Staff | `GET /class-list?class=NAME` | For each student in the class, the test that put them there, oldest first |
+| Staff | `GET /classes` | Each `class`, with `is_in_plan` and how many `students` and `suggested` it has |
 | Staff | `GET /people`, `POST /people` | `name`, `password`, and `"role": "teacher"` if the admin wants one |
 | Staff | `PUT /people/:id/password`, `PUT /people/:id/access` | `password`, or `is_enabled` |
 
@@ -76,7 +78,11 @@ nothing changes, and `field` names the first one, such as `placements[2]`. The r
 404 `not_found`, 409 `not_waiting`, 409 `minimum_not_met` and 400 `unknown_class`. After `not_waiting`,
 read the suggestions again, since a colleague may have ruled or the student may have finished a retake.
 
-To look at one intake, add `since=2027-01-04T00:00:00Z`. Tests begun before it are left out too.
+Classes of the same name are the same class, under any plan. `/classes` sends them all at once: the
+plan's, lowest first, and then any other that has a student or a suggestion, in byte order.
+
+To look at one intake, add `since=2027-01-04T00:00:00Z` to `/suggestions`, `/class-list` or `/classes`.
+Tests begun before it are then left out too.
 
 ### When two questions count as one
 

@@ -5,11 +5,14 @@ import server/verbs { Verbs }
 import ./ability { Percent }
 import ./attempt { Note, Ruling }
 import ./paging { Page, Wanted }
-import ./standing { Placement, Scope }
+import ./review_routes { Summary, summaries }
+import ./standing { ClassSize, Placement, Scope }
 import ./state { database }
 
 pub fn add_routes(edit router: http.Router<Text>) {
   router.read("GET /suggestions", list_suggestions)
+  router.read("GET /class-list", list_class)
+  router.read("GET /classes", list_classes)
 
   router.with(http.Options { max_body: 2_000_000, cpu: 1s }, group => {
     group.write("POST /placements", place_together)
@@ -59,6 +62,26 @@ fn list_suggestions(
   })
 
   Page { items, next: page.next }
+}
+
+data WhichClass is http.Query { class: Text }
+
+fn list_class(
+  _: Staff<Text>,
+  request: Request,
+  which: WhichClass,
+  period: Period,
+  wanted: Wanted,
+) -> Page<Summary> {
+  scope = period.scope()
+  summaries(database.read(request, state => standing.class_list(state, scope, which.class, wanted)))
+}
+
+data Classes is Json { items: List<ClassSize> }
+
+fn list_classes(_: Staff<Text>, request: Request, period: Period) -> Classes {
+  scope = period.scope()
+  Classes { items: database.read(request, state => standing.class_sizes(state, scope)) }
 }
 
 data Batch is Json { placements: List<Placement>, note: Note = "" }

@@ -2,7 +2,7 @@ import tasks
 import server/scenarios { Reply, TestClient, kill, start, wait }
 import ./plan { Plan, Skill }
 import ./samples
-import ./scenes { enrolled, respond, school, upload, with_server }
+import ./scenes { enrolled, logged_in, respond, school, upload, with_server }
 
 with scenarios
 
@@ -63,6 +63,14 @@ fn suggested(staff: TestClient, query: Str = "") -> List<Text> {
   lines(staff.get("/suggestions?{query}"), ["student_name", "class", "percent", "current_class"])
 }
 
+fn class_list(staff: TestClient, class: Str, query: Str = "") -> List<Text> {
+  lines(staff.get("/class-list?class={class.percent_encode()}&{query}"), ["student_name"])
+}
+
+fn class_sizes(staff: TestClient, query: Str = "") -> List<Text> {
+  lines(staff.get("/classes?{query}"), ["class", "is_in_plan", "students", "suggested"])
+}
+
 fn place_one(staff: TestClient, test_id: Str, class: Str) -> Reply {
   staff.post("/tests/{test_id}/placement", json.object().put("class", class).finish())
 }
@@ -94,6 +102,7 @@ test "each waiting student's likeliest class is suggested, and that places nobod
     expect suggested(head) == ["ann B1 61 null", "bo A1 41 null", "cy A1 71 null"]
     expect suggested(head, "min_percent=61") == ["ann B1 61 null", "cy A1 71 null"]
     expect suggested(head, "min_percent=62") == ["cy A1 71 null"]
+    expect class_sizes(head) == ["A1 true 0 2", "A2 true 0 0", "B1 true 0 1"]
 
     first = head.get("/suggestions?min_percent=61&limit=1")
     expect lines(first, ["test_id", "student_id"]) == ["{ann.test_id} {ann.id}"]
@@ -102,7 +111,10 @@ test "each waiting student's likeliest class is suggested, and that places nobod
 
     own = ann.client.get("/me/tests/{ann.test_id}")
     expect own.text_at("status") == "needs_teacher" and own.json_at("class") == "null"
-    expect ann.client.get("/suggestions").status() == 403
+    for path in ["/suggestions", "/class-list?class=B1", "/classes"] {
+      expect ann.client.get(path).status() == 403
+    }
+
     expect place_all(ann.client, [(ann.test_id, "B1")]).status() == 403
   })
 }
@@ -117,8 +129,12 @@ test "a bad parameter is refused" {
     }
 
     for since in ["", "today", "2027-03-01", "2027-02-30T09:00:00Z"] {
-      expect head.get("/suggestions?since={since}").status() == 400
+      for path in ["/suggestions?", "/class-list?class=A&", "/classes?"] {
+        expect head.get("{path}since={since}").status() == 400
+      }
     }
+
+    expect head.get("/class-list").status() == 400
   })
 }
 
@@ -132,9 +148,11 @@ test "a finished retake replaces its student's suggestion, and `since` leaves ou
 
     since = "since={started(head, retake)}"
     expect lines(head.get("/suggestions?{since}"), ["test_id"]) == [retake]
+    expect class_sizes(head, since) == ["A1 true 0 0", "A2 true 0 0", "B1 true 0 1"]
 
     expect place_one(head, cy.test_id, "A2").status() == 200
     expect suggested(head).last() == "cy B1 61 A2" and suggested(head, since) == ["cy B1 61 null"]
+    expect class_list(head, "A2") == ["cy"] and class_list(head, "A2", since) == []
   })
 }
 
@@ -172,6 +190,7 @@ test "a teacher places several students together, and that outlasts a restart" {
         == ["cy A1 {tom_id} January", "bo A2 {tom_id} January", "ann B1 {tom_id} January"]
       expect intake.bo.client.get("/me/tests/{intake.bo.test_id}").text_at("class") == "A2"
       expect suggested(tom) == [] and tom.get("/close-calls").int_at("items.size") == 0
+      expect class_sizes(tom) == ["A1 true 1 0", "A2 true 1 0", "B1 true 1 0"]
       kill()
       start([])
     }
@@ -239,5 +258,64 @@ test "whatever fails, a list is placed whole or not at all, and a retry places i
     expect classes == "A1 A2 B1" or (classes == "null null null" and reply.end is not :status(200))
     expect intake.place_three(staff).int_at("placed") == 3
     expect lines(intake.head.get("/tests"), ["class"]) == ["A1", "A2", "B1"]
+  })
+}
+
+test "a student stays in their class until a retake gives them another, unless that's canceled" {
+  with_three_waiting(intake => {
+    School { head, ann, .. } = intake
+    expect intake.place_three(head).status() == 200
+    expect ann.client.post("/me/tests", "").status() == 201
+    expect class_list(head, "B1") == ["ann"]
+
+    retake = finish_test(ann.client, 0)
+    expect class_list(head, "B1") == ["ann"] and suggested(head) == ["ann A1 71 B1"]
+
+    expect place_all(head, [(retake, "A1")]).status() == 200
+    expect class_list(head, "A1") == ["cy", "ann"] and class_list(head, "B1") == []
+
+    next = head.get("/class-list?class=A1&limit=1").text_at("next")
+    last_page = head.get("/class-list?class=A1&limit=1&from={next}")
+    expect last_page.json_at("items") == head.get("/tests?limit=1").json_at("items")
+    expect last_page.json_at("next") == "null"
+
+    expect head.post("/tests/{retake}/cancellation", "\{}").status() == 200
+    expect class_list(head, "A1") == ["cy"] and class_list(head, "B1") == ["ann"]
+  })
+}
+
+test "classes from earlier plans are listed while an enabled student has them" {
+  with_three_waiting(intake => {
+    School { head, ann, bo, .. } = intake
+    expect intake.place_three(head).status() == 200
+    _ = school(Plan { ..two_question_plan(), classes: ["A1", "Upper / evening"], boundaries: [0] })
+    all_four: List<Text> = [
+      "A1 true 1 0",
+      "Upper / evening true 0 0",
+      "A2 false 1 0",
+      "B1 false 1 0",
+    ]
+    expect class_sizes(head) == all_four
+
+    set_enabled(head, bo, false)
+    expect class_list(head, "A2") == []
+    expect class_sizes(head) == ["A1 true 1 0", "Upper / evening true 0 0", "B1 false 1 0"]
+    set_enabled(head, bo, true)
+    expect class_list(head, "A2") == ["bo"] and class_sizes(head) == all_four
+
+    retake = finish_test(ann.client, 2)
+    expect refusal(place_all(head, [(retake, "B1")])) == "400 unknown_class placements[0]"
+    expect place_all(head, [(retake, "Upper / evening")]).status() == 200
+    expect class_list(head, "Upper / evening") == ["ann"]
+  })
+}
+
+test "a new school has no classes, and a name that nobody has gives an empty list" {
+  with_server(() => {
+    head = logged_in("head")
+    classes = head.get("/classes")
+    expect classes.status() == 409 and classes.text_at("error") == "no_plan"
+    expect suggested(head) == []
+    for class in ["A1", "", "x".repeat(200)] { expect class_list(head, class) == [] }
   })
 }

@@ -19,7 +19,7 @@ pub fn add_routes(edit router: http.Router<Text>) {
   router.write("POST /tests/:id/cancellation", cancel)
 }
 
-data Summary {
+pub data Summary {
   id: Text,
   student_id: Text,
   student_name: Text,
@@ -35,10 +35,10 @@ data Summary {
   skills: List<SkillScore>,
 }
 
-Summary is Json { writes_null = true }
+pub Summary is Json { writes_null = true }
 
-data Chance { class: Text, percent: Int }
-data SkillScore { skill: Text, minimum: Int, answered: Int, right: Int }
+pub data Chance { class: Text, percent: Int }
+pub data SkillScore { skill: Text, minimum: Int, answered: Int, right: Int }
 
 fn summary(people: members.Members, id: Str, attempt: Attempt) -> Summary {
   student = people.get(attempt.student) else panic("accounts are never removed")
@@ -66,7 +66,7 @@ fn summary(people: members.Members, id: Str, attempt: Attempt) -> Summary {
 }
 
 // Accounts are looked up after the tests were read, so that every student is among them.
-fn summaries(page: store.Page<(Text, Attempt)>) -> Page<Summary> {
+pub fn summaries(page: store.Page<(Text, Attempt)>) -> Page<Summary> {
   people = database.members()
   Page { items: page.items.map(((id, attempt)) => summary(people, id, attempt)), next: page.next }
 }

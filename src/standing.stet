@@ -3,6 +3,7 @@
 import error
 import json { Json }
 import server/members
+import server/store
 import ./ability { Percent }
 import ./attempt { Attempt, Ruling }
 import ./paging { Page, Wanted }
@@ -40,6 +41,16 @@ fn is_waiting_on(state: State, scope: Scope, id: Str, attempt: Attempt) -> Bool 
   attempt.status is :needs_teacher(_)
     and scope.counts(attempt)
     and not has_newer_test(state, attempt.student, id, newer => scope.counts(newer))
+}
+
+// Returns none unless this is the test that gives its student their class.
+fn class_given_by(state: State, scope: Scope, id: Str, attempt: Attempt) -> Text? {
+  if not scope.counts_as_placed(attempt) { return none }
+  if has_newer_test(state, attempt.student, id, newer => scope.counts_as_placed(newer)) {
+    return none
+  }
+
+  attempt.class_name()
 }
 
 fn current_class(state: State, scope: Scope, student: Str) -> Text? {
@@ -84,6 +95,44 @@ pub fn suggestions(
     suggestion = try suggestion_for(state, scope, id, attempt)
     if suggestion.percent >= min_percent { some(suggestion) } else { none }
   }))
+}
+
+pub fn class_list(
+  state: State,
+  scope: Scope,
+  class: Str,
+  wanted: Wanted,
+) -> store.Page<(Text, Attempt)> {
+  state.attempts.all().page<(Text, Attempt)>(wanted.from, wanted.limit, (id, attempt) => {
+    if class_given_by(state, scope, id, attempt) == class { (id, attempt) } else { none }
+  })
+}
+
+pub data ClassSize is Json { class: Text, is_in_plan: Bool, students: Int, suggested: Int }
+
+// The plan's classes come first, and then any others that have a student or a suggestion.
+pub fn class_sizes(state: State, scope: Scope) -> List<ClassSize> {
+  planned = state.plan().classes.map(name => Text(name))
+
+  var students = Map<Text, Int>(), suggested = Map<Text, Int>()
+  for row in state.attempts.all() {
+    id = row.key()
+    if row.read(attempt => class_given_by(state, scope, id, attempt)) is some(class) {
+      students.increment(class)
+    }
+
+    if row.read(attempt => suggestion_for(state, scope, id, attempt)) is some(suggestion) {
+      suggested.increment(suggestion.class)
+    }
+  }
+
+  others = Set.of(students.keys() + suggested.keys()).difference(Set.of(planned))
+  (planned + others.keys().sorted()).map(class => ClassSize {
+    class,
+    is_in_plan: planned.has(class),
+    students: students.get(class) else 0,
+    suggested: suggested.get(class) else 0,
+  })
 }
 
 pub data Placement is Json { test_id: Text, class: Text }
