@@ -132,6 +132,10 @@ The bank holds up to 10,000 questions, each with 2 to 10 choices, and one reques
 them or 2 MB. With a full bank of the longest ones, an answer takes 12 to 30 ms, depending on the
 machine, and the server about 200 MB. It then starts in 1 s, or in 8 s if they're all in accented Greek.
 
+With 10,000 tests saved, `/suggestions`, `/class-list` and `/classes` each take up to about 40 ms.
+Placing 1,000 students takes under 0.2 s if their tests have 40 answers. With 200 answers each and the
+longest names it takes about 0.6 s, of the 1 s that a write may use.
+
 ## What's proved and what's tested
 
 The proofs take the store, the router and the sign-in library on trust. The numbers are those of the

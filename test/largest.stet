@@ -1,60 +1,14 @@
 // Runs the built server at the largest sizes that it allows: a full bank of the longest questions,
-// and the longest test. PROGRAM, PORT and URL say what to run and where it listens.
+// and the longest test.
 import exec
-import json { Json }
-import settings
+import json
 import web
+import ./school { Answer, Batch, Plan, Progress, Question, Rows, Skill, logged_in, login, start }
 
 const bank_size = 10_000
 const batch_size = 125
 const skill_count = 20
 const longest_test = 200
-
-data Skill { name: Text, minimum: Int }
-
-data Plan is Json {
-  skills: List<Skill>,
-  classes: List<Text>,
-  boundaries: List<Int>,
-  max_questions: Int,
-}
-
-data Question { skill: Text, prompt: Text, choices: List<Text>, answer: Int, difficulty: Int }
-data Batch is Json { questions: List<Question> }
-data Login is Json { name: Text, password: Text }
-data Session is Json { token: Text }
-data Row is Json { id: Text }
-data Rows is Json { items: List<Row> }
-data Progress is Json { id: Text, status: Text, answered: Int, question: Row? }
-data Answer is Json { question_id: Text, choice: Int }
-
-// Starts the server, and waits until it says that it's ready.
-fn start() -> exec.Child {
-  program = settings.program("PROGRAM") else panic("PROGRAM isn't set")
-  options = exec.Start {
-    output: :pipe,
-    error: :inherit,
-    overrides: exec.any_environment(),
-    settings: [
-      exec.EnvVar { name: "ADMIN_NAME", value: "head" },
-      exec.EnvVar { name: "ADMIN_PASSWORD", value: "head password" },
-    ],
-  }
-
-  :started(server) = exec.start(program, options) else panic("the server didn't start")
-  if Exec.stream(server, :output)?.next() is none { panic("the server didn't start") }
-  server
-}
-
-fn login(name: Str) -> Text { json.encode(Login { name, password: "{name} password" }) }
-
-fn logged_in(name: Str) -> web.Client {
-  url = settings.url("URL") else panic("URL isn't set")
-  var client = web.Client { site: web.site(url) }
-  session = client.post_json<Session>("/login", login(name))
-  client.auth = web.bearer_from_secret(copy session.token, url)
-  client
-}
 
 fn longest_question(number: Int) -> Question {
   Question {
