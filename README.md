@@ -163,6 +163,12 @@ rules in NOTES.md.
    a student don't depend on any right choice, with one exception: once an answer is saved, what
    comes next depends on whether it was right. Every route needs staff, apart from a student's four,
    signing in and out, changing one's password and `/healthz`.
+7. Placing students together never changes a test that has a class. If it succeeds, every entry's test
+   has the class that was sent, by that ruling. That a refused list changes nothing is the store's
+   job, and is only tested.
+8. The test that gives a student their class is their newest that has one, and no student has two such
+   tests. Finding the disabled accounts, and making the lists and their pages from those tests, is
+   only tested.
 
 The proofs about replies (src/privacy.stet) trust each handler to pass the real caller and to send
 what it's given, and say nothing of timing. They leave out the count of recent uses, through which
@@ -179,9 +185,12 @@ wording comes twice.
 - Choosing the most revealing question, taking turns among skills, and resting.
 - That an uncertain test goes on while there are questions for it, and isn't sent to a teacher early.
 - Which placements are close calls, and what the replies say.
+- Who is waiting, what's suggested, which entry of a list is refused and why, and the counts in
+  `/classes`. These and the class lists are compared with a plain model, on generated histories.
 - Which questions are misfits. That's tried on simulated intakes of weak, middling and strong students.
 - That choices, classes and skills which look the same are refused.
 - That the whole server keeps those secrets, including the length and order of a student's list. It's
   run with and without a secret, and students have to be sent the same bytes by every route.
 - Which roles count as staff, and the rules about accounts.
-- That answers survive crashes, power cuts, a full disk and simultaneous requests.
+- That answers survive crashes, power cuts, a full disk and simultaneous requests, and that a list of
+  placements comes through those whole or not at all.

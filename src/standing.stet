@@ -29,24 +29,76 @@ fn Scope.counts_as_placed(self, attempt: Attempt) -> Bool {
 
 // Ids are in the order that the tests began. This stops at the first match, so asking it of each of
 // a student's tests takes one pass over them, however many retakes there are.
-fn has_newer_test(state: State, student: Str, id: Str, matches: fn(Attempt) -> Bool) -> Bool {
-  for row in state.attempts.all_with_key(it => it.student, student).after(id) {
-    if row.read(matches) { return true }
+fn newer_test(state: State, student: Str, id: Str, matches: pure fn(Attempt) -> Bool) -> Text? {
+  claim if result is some(found) {
+    found > id
+      and state.attempts.row(found) is some(other)
+      and other.student == student
+      and matches(other)
   }
 
-  false
+  claim if result is none {
+    every newer: Text {
+      if newer > id and state.attempts.row(newer) is some(other) and other.student == student {
+        not matches(other)
+      }
+    }
+  }
+
+  rows = state.attempts.all_with_key(it => it.student, student).after(id)
+  prove every newer: Text {
+    if newer > id and state.attempts.row(newer) is some(other) and other.student == student {
+      rows.plan.rows.get(newer) == other
+    }
+  }
+
+  for row in rows {
+    invariant every newer: Text {
+      if newer > id
+          and state.attempts.row(newer) is some(other)
+          and other.student == student
+          and matches(other) {
+        _rest.rows_left().has(newer)
+      }
+    }
+
+    if row.read(matches) { return row.key() }
+  }
+
+  none
 }
 
 fn is_waiting_on(state: State, scope: Scope, id: Str, attempt: Attempt) -> Bool {
   attempt.status is :needs_teacher(_)
     and scope.counts(attempt)
-    and not has_newer_test(state, attempt.student, id, newer => scope.counts(newer))
+    and newer_test(state, attempt.student, id, newer => scope.counts(newer)) is none
+}
+
+spec fn gives_class(scope: Scope, attempt: Attempt) -> Bool {
+  attempt.status is :placed(_) | :placed_by_teacher(_, _)
+    and not scope.disabled.has(attempt.student)
+    and if scope.since is some(moment) { attempt.started >= moment }
 }
 
 // Returns none unless this is the test that gives its student their class.
 fn class_given_by(state: State, scope: Scope, id: Str, attempt: Attempt) -> Text? {
+  claim (result is not none)
+    == (gives_class(scope, attempt) and every newer: Text {
+      if newer > id
+          and state.attempts.row(newer) is some(other)
+          and other.student == attempt.student {
+        not gives_class(scope, other)
+      }
+    })
+
+  claim if result is not none { result == attempt.class_name() }
+
   if not scope.counts_as_placed(attempt) { return none }
-  if has_newer_test(state, attempt.student, id, newer => scope.counts_as_placed(newer)) {
+  if newer_test(state, attempt.student, id, it => scope.counts_as_placed(it)) is some(newer) {
+    prove newer > id
+      and state.attempts.row(newer) is some(other)
+      and other.student == attempt.student
+      and gives_class(scope, other)
     return none
   }
 
@@ -97,6 +149,17 @@ pub fn suggestions(
   }))
 }
 
+// Of a student's tests, at most one puts them on a list. Cutting it into pages is only tested.
+pub fn is_listed_at_most_once(state: State, scope: Scope, a: Text, b: Text) -> Bool {
+  claim result
+
+  (some(first), some(second)) = (state.attempts.get(a), state.attempts.get(b)) else return true
+  a == b
+    or first.student != second.student
+    or class_given_by(state, scope, a, first) is none
+    or class_given_by(state, scope, b, second) is none
+}
+
 pub fn class_list(
   state: State,
   scope: Scope,
@@ -139,11 +202,36 @@ pub data Placement is Json { test_id: Text, class: Text }
 
 // Call this in one change. If it fails, that's what undoes the entries before the refused one.
 pub fn place_together(edit state: State, scope: Scope, placements: [Placement], ruling: Ruling) {
+  claim keeps_classes(old state, state)
+  claim if succeeds {
+    every placement in placements { is_ruled(state, placement, ruling) }
+  }
+
   for index, placement in placements {
+    invariant keeps_classes(old state, state)
+    invariant every done in placements[..index] { is_ruled(state, done, ruling) }
+
     place_waiting(edit state, scope, placement, ruling) catch e {
       fail error.with_field(e, "placements[{index}]")
     }
   }
+}
+
+// No test that had a class has changed in any way.
+spec fn keeps_classes(before: State, after: State) -> Bool {
+  every id: Text {
+    if before.attempts.row(id) is some(was)
+        and was.status is :placed(_) | :placed_by_teacher(_, _) {
+      after.attempts.row(id) == was
+    }
+  }
+}
+
+spec fn is_ruled(state: State, placement: Placement, ruling: Ruling) -> Bool {
+  state.attempts.row(placement.test_id) is some(attempt)
+    and attempt.status is :placed_by_teacher(class, given)
+    and attempt.plan.classes.get(class) == placement.class
+    and given == ruling
 }
 
 // A test that an earlier entry placed is no longer waiting, so this also refuses a repeat.
