@@ -27,7 +27,7 @@ fn Scope.counts_as_placed(self, attempt: Attempt) -> Bool {
   attempt.status.class() is not none and @counts(attempt)
 }
 
-// Ids are in the order that the tests began. This stops at the first match, so asking it of each of
+// Ids are in the order that the tests began. This returns the first match, so asking it of each of
 // a student's tests takes one pass over them, however many retakes there are.
 fn newer_test(state: State, student: Str, id: Str, matches: pure fn(Attempt) -> Bool) -> Text? {
   claim if result is some(found) {
@@ -94,11 +94,7 @@ fn class_given_by(state: State, scope: Scope, id: Str, attempt: Attempt) -> Text
   claim if result is not none { result == attempt.class_name() }
 
   if not scope.counts_as_placed(attempt) { return none }
-  if newer_test(state, attempt.student, id, it => scope.counts_as_placed(it)) is some(newer) {
-    prove newer > id
-      and state.attempts.row(newer) is some(other)
-      and other.student == attempt.student
-      and gives_class(scope, other)
+  if newer_test(state, attempt.student, id, it => scope.counts_as_placed(it)) is not none {
     return none
   }
 
