@@ -51,7 +51,7 @@ test "whatever fails, an acknowledged answer is kept and a retry doesn't count i
 
 fn with_stocked_school(scene: fn()) {
   with_server(() => {
-    _ = stocked_school(per_skill: 11, plan: Plan { ..samples.plan(), max_questions: 5 })
+    _ = stocked_school(per_skill: 8, plan: Plan { ..samples.plan(), max_questions: 5 })
     scene()
   })
 }
@@ -62,17 +62,17 @@ fn add_two_questions(staff: TestClient) {
   expect upload(staff, questions).status() == 201
 }
 
-// A student with two tests that a teacher has decided, one that's canceled and one in progress.
+// A student with one test that a teacher has decided, one that's canceled and one in progress.
 fn set_up_student(name: Str) -> Customer {
   head = logged_in("head")
   add_two_questions(head)
 
   change = json.object().put("old_password", "{name} password").put("password", "{name} password")
   student = as_user(name).with_login(enrolled(head, name).put("/me/password", change.finish()))
-  expect head.post("/tests/{sit(student, 1.5).id}/placement", `{"class":"B"}`).status() == 200
-  placements = [Placement { test_id: sit(student, 1.5).id, class: "B" }]
-  together = json.object().put("placements", placements).put("note", "January")
+  test_id = sit(student, 1.5).id
+  together = json.object().put("placements", [Placement { test_id, class: "C" }])
   expect head.post("/placements", together.finish()).status() == 200
+  expect head.post("/tests/{test_id}/placement", `{"class":"B"}`).status() == 200
   abandoned = student.post("/me/tests", "").text_at("id")
   expect head.post("/tests/{abandoned}/cancellation", `{"note":"ill"}`).status() == 200
   expect respond(student, student.post("/me/tests", ""), 1).status() == 200
