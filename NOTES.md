@@ -1,7 +1,10 @@
 # Notes
 
 ## Open questions
-None.
+- Should staff be able to place a student whose test they ended before every skill had its minimum?
+  The ticket says that an ended test can be suggested and placed, but SPEC.md and rule 2 forbid any
+  placement before the minimums. The rule is kept. Such a test is ended, and is a close call with
+  `ended_by_staff`, but it isn't suggested, and placing it gets 409 `minimum_not_met`.
 
 ## Rules that must always hold
 1. I never meet the same question twice, even on a retake.
@@ -9,10 +12,13 @@ None.
 3. If my test runs out while my class is uncertain, a teacher decides. The service never guesses.
 4. An answer that I gave is counted once, and is never changed or lost.
 5. Only I can answer my test, and only staff and I can see it.
-6. Only staff can change the questions, the classes or a placement, or see the right answers.
+6. Only staff can change the questions, the classes or a placement, end a test early, or see the
+   right answers.
 7. Placing students together places my whole list or none of it, and never replaces a class that a
    test already has.
 8. An enabled student who has a class is on that class's list once, and on no other.
+9. Ending my test keeps every answer that I gave, and marks nothing that I didn't answer.
+10. Ending my test never gives me a class or takes one away.
 
 ## Other rules
 - A question counts as met once it's shown. Resuming a test shows the unanswered question again.
@@ -23,11 +29,14 @@ None.
 - An edited question is still the same question, and its statistics start afresh.
 - A test keeps the plan that it began under, and the question on screen stays as it was shown.
 - A test doesn't begin unless the student has enough unmet questions for every minimum.
-- A test misses a minimum only if staff retire questions, or move them to another skill, during it.
-  It's marked for a teacher, who can only cancel it and ask for a retake.
+- A test misses a minimum only if staff end it early, or if they retire questions or move them to
+  another skill during it. It's marked for a teacher, who can only cancel it and ask for a retake.
+  Until then, if it's the student's newest, an earlier test of theirs isn't suggested either.
 - A student may retake the test as often as there are enough questions that they haven't met, and so
   can read nearly the whole bank.
 - A test never expires. Staff can cancel any test, for good, and it then gives no class.
+- Ending a test can't be undone, and the test doesn't show who ended it. The question that was on
+  screen still counts as met.
 - A retake starts from no estimate, and leaves earlier tests and their classes as they are.
 - Skills that are short of their minimum go first. Otherwise the skill with the fewest questions does.
 - A question is suitable if it reveals at least half as much as its skill's best. If all the suitable
@@ -39,8 +48,10 @@ None.
 - A teacher can change the class of a finished test. Only the latest ruling is kept, and any ruling
   takes the test off the close calls.
 - A question is a misfit after at least 20 answers, if its right answers are 3 standard errors and
-  half a logit from what its rating predicts. Answers count when their test runs to its end. The
-  prediction allows for the levels of the school's recent students, which never affect a placement.
+  half a logit from what its rating predicts. Answers count when their test runs to its end or staff
+  end it, even short of a minimum, and still count if it's canceled later. The prediction allows for
+  the levels of the school's recent students, which never affect a placement. A test with no answers
+  doesn't count toward those levels.
 - A suggested difficulty is rough. If students do no better than guessing, it can be far too high.
 - Staff can't take the test, and manage only the accounts of lower roles.
 - Staff make the accounts. So any teacher can reset a student's password, sign in with it and answer
