@@ -21,7 +21,7 @@ pub data Answer {
 }
 
 // Why a test ended without a class.
-pub type Shortfall = reached_max_questions | no_questions_left | minimum_not_met
+pub type Shortfall = reached_max_questions | no_questions_left | minimum_not_met | ended_by_staff
 
 pub type Note = Text where it.size <= 2_000
 pub data Ruling { teacher_id: Text, at: Moment, note: Note }
@@ -198,6 +198,15 @@ pub fn Attempt.current_question(self) -> Asked? {
 }
 
 pub fn Attempt.class_name(self) -> Text? { @plan.classes[try @status.class()] }
+
+// Staff end a test that its student has left. The question on screen is dropped, unmarked.
+pub fn Attempt.end_early(edit self) {
+  if @status is not :asking(_) {
+    fail error.conflict("this test has ended", code: "test_ended")
+  }
+
+  @status = :needs_teacher(:ended_by_staff)
+}
 
 // A teacher may decide any finished test, even one that has a class, but is held to the minimums.
 pub fn Attempt.place(edit self, class_name: Str, take ruling: Ruling) {

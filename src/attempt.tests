@@ -70,7 +70,11 @@ test "only a choice of the current question is taken as an answer" {
   expect attempt.answers.size == 1
 }
 
-// For the tests of the stored rules, which need a change that no method makes.
+// For the tests of the stored rules, which need changes that no method makes.
 pub fn with_status(sitting: Attempt, take status: Status) -> Attempt {
   Attempt { ..sitting, status }
+}
+
+pub fn with_estimate(sitting: Attempt, take estimate: Estimate) -> Attempt {
+  Attempt { ..sitting, estimate }
 }

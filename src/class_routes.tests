@@ -3,6 +3,7 @@ import server/scenarios { Reply, TestClient, kill, start, wait }
 import ./plan { Plan, Skill }
 import ./samples
 import ./scenes { enrolled, logged_in, respond, school, upload, with_server }
+import ./staff_steps { class_list, class_sizes, lines, place_all, place_one, suggested }
 
 with scenarios
 
@@ -50,34 +51,6 @@ fn with_three_waiting(scene: fn(School)) {
       cy: newcomer(head, "cy", 0),
     })
   })
-}
-
-// Returns a line for each item, which has these fields' JSON without its quotes.
-fn lines(list: Reply, fields: [Str]) -> List<Text> {
-  List.filled_by(list.int_at("items.size"), i => {
-    fields.map(field => list.json_at("items.{i}.{field}").replace("\"", "")).join(" ")
-  })
-}
-
-fn suggested(staff: TestClient, query: Str = "") -> List<Text> {
-  lines(staff.get("/suggestions?{query}"), ["student_name", "class", "percent", "current_class"])
-}
-
-fn class_list(staff: TestClient, class: Str, query: Str = "") -> List<Text> {
-  lines(staff.get("/class-list?class={class.percent_encode()}&{query}"), ["student_name"])
-}
-
-fn class_sizes(staff: TestClient, query: Str = "") -> List<Text> {
-  lines(staff.get("/classes?{query}"), ["class", "is_in_plan", "students", "suggested"])
-}
-
-fn place_one(staff: TestClient, test_id: Str, class: Str) -> Reply {
-  staff.post("/tests/{test_id}/placement", json.object().put("class", class).finish())
-}
-
-fn place_all(staff: TestClient, entries: [(Text, Text)], note: Str = "January") -> Reply {
-  placements = entries.map(((test_id, class)) => Placement { test_id, class })
-  staff.post("/placements", json.object().put("placements", placements).put("note", note).finish())
 }
 
 fn School.place_three(self, staff: TestClient) -> Reply {

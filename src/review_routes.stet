@@ -1,4 +1,4 @@
-// Staff look into tests, and decide the close calls.
+// Staff look into tests, end those that students have left, and decide the close calls.
 import error
 import json { Json }
 import server/http { Request, Response, Staff }
@@ -15,6 +15,7 @@ pub fn add_routes(edit router: http.Router<Text>) {
   router.read("GET /people/:id/tests", list_for_student)
   router.read("GET /close-calls", list_close_calls)
   router.read("GET /tests/:id", show)
+  router.write("POST /tests/:id/ending", end_early)
   router.write("POST /tests/:id/placement", place)
   router.write("POST /tests/:id/cancellation", cancel)
 }
@@ -123,6 +124,15 @@ fn show(_: Staff<Text>, request: Request, id: Str) -> Details {
   })
 
   Details { test: summary(database.members(), id, attempt), answers }
+}
+
+// It has no fields, so a note is refused and not silently lost.
+data Ending is Json {}
+
+fn end_early(caller: Staff<Text>, request: Request, id: Str, _: Ending) -> Response {
+  database.write(request, caller, (state, tx) => {
+    http.json_of(200, summary(tx.members, id, state.end_early(id)))
+  })
 }
 
 data Placement is Json { class: Text, note: Note = "" }

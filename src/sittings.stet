@@ -73,6 +73,13 @@ pub fn State.answer(edit self, id: Str, student: Str, question_id: Str, choice: 
   attempt
 }
 
+pub fn State.end_early(edit self, id: Str) -> Attempt {
+  var attempt = error.found(@attempts.get(id))
+  attempt.end_early()
+  @attempts.put(id, attempt)
+  attempt
+}
+
 pub fn State.place(edit self, id: Str, class_name: Str, ruling: Ruling) -> Attempt {
   var attempt = error.found(@attempts.get(id))
   attempt.place(class_name, ruling)

@@ -103,7 +103,9 @@ pub State is saved_state.Stored {
       later = now else return true
       earlier = was else return later.answers.is_empty()
       if later.answers.size == earlier.answers.size {
-        return later.status == earlier.status or later.status.ruling() is not none
+        return later.status == earlier.status
+          or later.status.ruling() is not none
+          or later.status is :needs_teacher(:ended_by_staff)
       }
 
       later.answers.size == earlier.answers.size + 1
@@ -115,13 +117,15 @@ pub State is saved_state.Stored {
     })
 
     kept_one_at_a_time = tx.keeps_rule(
-      "a test moves on only by one answer to the question on screen, or by a ruling",
+      "a test moves on only by one answer to the question on screen, an ending or a ruling",
       one_at_a_time,
     )
     proved require kept_one_at_a_time
 
     by_right_person = attempts.all_changes(before.attempts, (_, was, now) => {
       attempt = now else return true
+      if attempt.status is :needs_teacher(:ended_by_staff) { return is_staff }
+
       match attempt.status.ruling() {
         some(ruling) =>
           is_staff and ruling.teacher_id == tx.user_id and was?.answers == attempt.answers
@@ -130,9 +134,25 @@ pub State is saved_state.Stored {
       }
     })
 
-    kept_by_right_person =
-      tx.keeps_rule("only its student takes a test, and only staff rule on it", by_right_person)
+    kept_by_right_person = tx.keeps_rule(
+      "only its student takes a test, and only staff end it early or rule on it",
+      by_right_person,
+    )
     proved require kept_by_right_person
+
+    ended_as_left = attempts.all_changes(before.attempts, (_, was, now) => {
+      later = now else return true
+      if later.status is not :needs_teacher(:ended_by_staff) { return true }
+
+      was is some(earlier)
+        and earlier.status is :asking(_)
+        and later.answers == earlier.answers
+        and later.estimate == earlier.estimate
+    })
+
+    kept_ended_as_left =
+      tx.keeps_rule("staff end only a test in progress, and just as it was left", ended_as_left)
+    proved require kept_ended_as_left
 
     stays_canceled =
       attempts.all_old_rows(before.attempts, attempt => attempt.status is not :canceled(_))

@@ -136,8 +136,8 @@ test "a test keeps its answers" {
   })
 }
 
-test "a test moves on only by one answer to the question on screen, or by a ruling" {
-  rule = "a test moves on only by one answer to the question on screen, or by a ruling"
+test "a test moves on only by one answer to the question on screen, an ending or a ruling" {
+  rule = "a test moves on only by one answer to the question on screen, an ending or a ruling"
   before = under_way()
   expect not is_allowed(rule, before, "ann", :student, state => {
     for _ in 0..2 { _ = state.answer("t", "ann", state.asked("t").id, 1) }
@@ -158,7 +158,7 @@ test "a test moves on only by one answer to the question on screen, or by a ruli
 }
 
 test "an answer is to the question on screen, and is marked by it" {
-  rule = "a test moves on only by one answer to the question on screen, or by a ruling"
+  rule = "a test moves on only by one answer to the question on screen, an ending or a ruling"
   before = under_way()
   shown = before.asked("t")
   marked_by = each(
@@ -194,7 +194,7 @@ test "a test begins under the plan in force" {
 }
 
 test "only its student takes a test" {
-  rule = "only its student takes a test, and only staff rule on it"
+  rule = "only its student takes a test, and only staff end it early or rule on it"
   before = under_way()
   (user, role) = each(("ann", Role.student), ("bo", Role.student), ("tom", Role.admin))
   allowed = is_allowed(rule, before, user, role, state => {
@@ -205,7 +205,7 @@ test "only its student takes a test" {
 }
 
 test "only staff rule on a test, and in their own name" {
-  rule = "only its student takes a test, and only staff rule on it"
+  rule = "only its student takes a test, and only staff end it early or rule on it"
   (user, role) = each(("ann", Role.student), ("tom", Role.teacher))
   ruling = Ruling { teacher_id: each("ann", "tom"), at: Moment.epoch(), note: "" }
   allowed = is_allowed(rule, under_way(), user, role, state => { _ = state.cancel("t", ruling) })
@@ -219,6 +219,44 @@ fn ended() -> State {
   var state = under_way()
   while state.attempt("t").status is :asking(asked) { _ = state.answer("t", "ann", asked.id, 1) }
   state
+}
+
+test "only staff end a test early" {
+  rule = "only its student takes a test, and only staff end it early or rule on it"
+  (user, role) = each(("ann", Role.student), ("bo", Role.student), ("tom", Role.teacher))
+  allowed = is_allowed(rule, under_way(), user, role, state => { _ = state.end_early("t") })
+  expect allowed == (user == "tom")
+}
+
+fn State.mark_as_ended(edit self) {
+  @attempts.put("t", attempts.with_status(@attempt("t"), :needs_teacher(:ended_by_staff)))
+}
+
+test "a test that's over can't be ended, whether or not it has a class" {
+  rule = "staff end only a test in progress, and just as it was left"
+  var before = ended()
+  if each(false, true) { _ = before.place("t", "B", toms_ruling()) }
+  expect not is_allowed(rule, before, "tom", :teacher, state => state.mark_as_ended())
+}
+
+test "an ending can't mark the question on screen, or move the estimate" {
+  rule = "staff end only a test in progress, and just as it was left"
+  before = under_way()
+  var answered = copy before
+  marked = answered.answer("t", "ann", before.asked("t").id, 0)
+  left = before.attempt("t")
+  later = each(
+    left,
+    attempts.with_estimate(marked, left.estimate),
+    attempts.with_estimate(left, marked.estimate),
+  )
+
+  allowed = is_allowed(rule, before, "tom", :teacher, state => {
+    state.attempts.put("t", later)
+    state.mark_as_ended()
+  })
+
+  expect allowed == (later == left)
 }
 
 test "a canceled test can't be placed, or canceled again" {

@@ -1,0 +1,146 @@
+// Staff end a test that its student has left.
+import server/scenarios { Reply, TestClient, kill, start, wait }
+import ./plan { Plan, Skill }
+import ./samples
+import ./scenes { enrolled, logged_in, respond, school, upload, with_server }
+import ./staff_steps { class_list, class_sizes, lines, place_all, suggested }
+
+with scenarios
+
+const right = 1
+const wrong = 0
+
+// Begins a test and makes this choice `count` times. Returns what the student then sees.
+fn begin_and_answer(student: TestClient, choice: Int, count: Int) -> Reply {
+  var shown = student.post("/me/tests", "")
+  for _ in 0..count { shown = respond(student, shown, choice) }
+  shown
+}
+
+// `id` is that of Ann's test, and `left` is what she last saw of it.
+data School { head: TestClient, tom: TestClient, ann: TestClient, id: Text, left: Reply }
+
+// Ann has got three right, and has left with the fourth on screen. Tom is a teacher.
+fn with_test_left(scene: fn(School)) {
+  with_server(() => {
+    head = school(Plan {
+      skills: [Skill { name: "grammar", minimum: 2 }],
+      classes: ["A1", "A2", "B1"],
+      boundaries: [-0.9, 0.8],
+      max_questions: 6,
+    })
+
+    questions = List.filled_by(20, number => samples.question("grammar", 0, number))
+    expect upload(head, questions).status() == 201
+    (tom, ann) = (enrolled(head, "tom", "teacher"), enrolled(head, "ann"))
+    left = begin_and_answer(ann, right, 3)
+    scene(School { head, tom, ann, id: left.text_at("id"), left })
+  })
+}
+
+fn end(staff: TestClient, id: Str) -> Reply { staff.post("/tests/{id}/ending", "\{}") }
+
+fn refusal(reply: Reply) -> Text { "{reply.status()} {reply.text_at("error")}" }
+
+fn expect_already_ended(staff: TestClient, id: Str) {
+  before = staff.get("/tests/{id}").body
+  expect refusal(end(staff, id)) == "409 test_ended"
+  expect staff.get("/tests/{id}").body == before
+}
+
+test "an ended test needs a teacher and is suggested, and that outlasts a restart" {
+  with_test_left((School { tom, id, .. }) => {
+    expect suggested(tom) == []
+    reply = end(tom, id)
+    expect reply.status() == 200
+
+    for _ in 0..2 {
+      tests = tom.get("/tests")
+      expect tests.json_at("items") == "[{reply.body}]"
+      expect lines(tests, ["status", "shortfall", "class", "ruling", "is_close_call"])
+        == ["needs_teacher ended_by_staff null null true"]
+      expect lines(tests, ["level", "uncertainty"]) == ["1.63 1.53"]
+      expect List.filled_by(3, i => reply.int_at("chances.{i}.percent")) == [4, 23, 71]
+
+      expect lines(tom.get("/close-calls"), ["id"]) == [id]
+      expect suggested(tom) == ["ann B1 71 null"]
+      expect class_sizes(tom) == ["A1 true 0 0", "A2 true 0 0", "B1 true 0 1"]
+      kill()
+      start([])
+    }
+  })
+}
+
+test "the question on screen is dropped, and the answers before it are kept" {
+  with_test_left((School { tom, ann, id, left, .. }) => {
+    answers = tom.get("/tests/{id}").json_at("answers")
+    expect end(tom, id).status() == 200
+    expect lines(ann.get("/me/tests"), ["status", "answered", "question", "class"])
+      == ["needs_teacher 3 null null"]
+
+    expect refusal(respond(ann, left, right)) == "409 test_ended"
+    details = tom.get("/tests/{id}")
+    expect details.int_at("answers.size") == 3 and details.json_at("answers") == answers
+    expect_already_ended(tom, id)
+  })
+}
+
+test "an ended test can be placed, and an ended retake leaves that class as it is" {
+  with_test_left((School { tom, ann, id, .. }) => {
+    expect end(tom, id).status() == 200
+    expect place_all(tom, [(id, "B1")]).int_at("placed") == 1
+    expect_already_ended(tom, id)
+    expect ann.get("/me/tests/{id}").text_at("class") == "B1" and class_list(tom, "B1") == ["ann"]
+
+    begun = ann.post("/me/tests", "")
+    retake = begun.text_at("id")
+    expect retake != id and begun.int_at("answered") == 0
+    _ = begin_and_answer(ann, wrong, 3)
+    expect end(tom, retake).status() == 200
+    expect class_list(tom, "B1") == ["ann"] and suggested(tom) == ["ann A1 81 B1"]
+
+    expect tom.post("/tests/{retake}/cancellation", "\{}").status() == 200
+    expect class_list(tom, "B1") == ["ann"] and suggested(tom) == []
+    expect_already_ended(tom, retake)
+  })
+}
+
+test "only staff end a test, and only one that's in progress" {
+  with_test_left((School { head, tom, ann, id, left }) => {
+    expect end(ann, id).status() == 403
+    expect refusal(end(tom, "made-up")) == "404 not_found"
+    expect tom.post("/tests/{id}/ending", `{"note":"went home"}`).status() == 400
+    expect ann.get("/me/tests/{id}").body == left.body
+
+    placed = begin_and_answer(enrolled(head, "bo"), wrong, 5)
+    expect placed.text_at("class") == "A1"
+    expect_already_ended(tom, placed.text_at("id"))
+    expect class_list(tom, "A1") == ["bo"]
+  })
+}
+
+test "a disabled student's test can be ended, and is suggested once they're enabled" {
+  with_test_left((School { tom, id, .. }) => {
+    access = "/people/{tom.get("/tests/{id}").text_at("test.student_id")}/access"
+    expect tom.put(access, `{"is_enabled":false}`).status() == 204
+    expect end(tom, id).status() == 200 and suggested(tom) == []
+
+    expect tom.put(access, `{"is_enabled":true}`).status() == 204
+    expect suggested(tom) == ["ann B1 71 null"]
+  })
+}
+
+test "a test waits until staff end it, and a retake doesn't show the dropped question" {
+  with_test_left((School { id, left, .. }) => {
+    kill()
+    start([])
+    wait(400 * 24h)
+    (tom, ann) = (logged_in("tom"), logged_in("ann"))
+    expect ann.get("/me/tests/{id}").body == left.body
+    expect end(tom, id).status() == 200
+
+    retake = ann.post("/me/tests", "")
+    expect retake.status() == 201
+    expect retake.text_at("question.id") != left.text_at("question.id")
+  })
+}
