@@ -247,6 +247,17 @@ pub fn Attempt.cancel(edit self, take ruling: Ruling) {
   @status = :canceled(ruling)
 }
 
+// Returns whether the test needs a teacher who is allowed to place it. The stopping rule has
+// already looked at the minimums, but staff can end a test at any point.
+pub fn Attempt.awaits_placement(self) -> Bool {
+  match @status {
+    :needs_teacher(:reached_max_questions | :no_questions_left) => true
+    :needs_teacher(:ended_by_staff) => covers_every_skill(@plan, @answers)
+    :needs_teacher(:minimum_not_met) => false
+    :asking(_) | :placed(_) | :placed_by_teacher(_, _) | :canceled(_) => false
+  }
+}
+
 // A close call is worth a teacher's look, and stops being one once a teacher has ruled on it.
 pub fn Attempt.is_close_call(self) -> Bool {
   match @status {

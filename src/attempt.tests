@@ -59,6 +59,17 @@ test "a test that runs out while uncertain is marked for a teacher" {
   expect sat(1.8, supply: 9).status == :needs_teacher(:no_questions_left)
 }
 
+test "a test that staff end can be placed only once each skill has had its own minimum" {
+  (answered, has_reading) = (each(0..7), each(true, false))
+  var attempt = begun(Plan { ..samples.plan(), confidence_percent: 99 })
+  for number in 0..answered {
+    attempt.answer("q{number}", number % 2, (asked, level) => offer(asked, level, 200, has_reading))
+  }
+
+  attempt.end_early()
+  expect attempt.awaits_placement() == (answered >= 5 and has_reading)
+}
+
 test "only a choice of the current question is taken as an answer" {
   var attempt = begun()
   expect attempt.answer("q1", 0, (_, _) => none) fails error.Error { status: 409, .. }

@@ -3,7 +3,7 @@ import server/scenarios { Reply, TestClient, kill, start, wait }
 import ./plan { Plan, Skill }
 import ./samples
 import ./scenes { enrolled, logged_in, respond, school, upload, with_server }
-import ./staff_steps { class_list, class_sizes, lines, place_all, suggested }
+import ./staff_steps { class_list, class_sizes, lines, place_all, place_one, suggested }
 
 with scenarios
 
@@ -102,6 +102,22 @@ test "an ended test can be placed, and an ended retake leaves that class as it i
     expect tom.post("/tests/{retake}/cancellation", "\{}").status() == 200
     expect class_list(tom, "B1") == ["ann"] and suggested(tom) == []
     expect_already_ended(tom, retake)
+  })
+}
+
+test "a test that's ended short of a minimum is a close call, but is neither suggested nor placed" {
+  answered = each(0, 1)
+  with_test_left((School { head, tom, .. }) => {
+    short = begin_and_answer(enrolled(head, "bo"), right, answered).text_at("id")
+    expect end(tom, short).status() == 200
+    expect lines(tom.get("/close-calls"), ["id", "shortfall"]) == ["{short} ended_by_staff"]
+    expect suggested(tom) == []
+    expect class_sizes(tom) == ["A1 true 0 0", "A2 true 0 0", "B1 true 0 0"]
+
+    expect refusal(place_one(tom, short, "B1")) == "409 minimum_not_met"
+    expect refusal(place_all(tom, [(short, "B1")])) == "409 minimum_not_met"
+    expect tom.post("/tests/{short}/cancellation", "\{}").status() == 200
+    expect lines(tom.get("/close-calls"), ["id"]) == []
   })
 }
 

@@ -120,8 +120,7 @@ pub data Suggestion {
 }
 
 fn suggestion_for(state: State, scope: Scope, id: Str, attempt: Attempt) -> Suggestion? {
-  if attempt.status is :needs_teacher(:minimum_not_met) { return none }
-  if not is_waiting_on(state, scope, id, attempt) { return none }
+  if not is_waiting_on(state, scope, id, attempt) or not attempt.awaits_placement() { return none }
 
   likeliest = attempt.estimate.likeliest_class()
   Suggestion {

@@ -15,6 +15,8 @@ type Step =
   | begin(Student, hour: Pick)
   | finish(Student, hour: Pick, right: Pick)
   | run_out(Student, hour: Pick)
+  | leave(Student, hour: Pick, answered: Pick)
+  | end_early(back: Pick)
   | place(Entry)
   | place_together(Entry, Entry?)
   | cancel(back: Pick)
@@ -25,14 +27,15 @@ type Steps = List<Step> where it.size <= 30
 
 fn at_hour(hour: Pick) -> Moment { Moment.epoch() + 1h * hour }
 
-// The first plan places whoever gets nothing right, and the second places nobody.
+// The first plan places whoever gets nothing right. The second places nobody, and has room to end a
+// test that has had its minimum.
 fn short_plan(is_swapped: Bool) -> Plan {
   classes: List<Name> = if is_swapped { ["z", "b", "a"] } else { ["a", "b", "c"] }
   Plan {
     skills: [Skill { name: "grammar", minimum: 2 }],
     classes,
     boundaries: [-0.9, 0.8],
-    max_questions: 2,
+    max_questions: if is_swapped { 3 } else { 2 },
     confidence_percent: if is_swapped { 90 } else { 70 },
   }
 }
@@ -44,7 +47,7 @@ data School { state: State, disabled: Set<Text> = Set(), plan_count: Int = 0 }
 fn School.new() -> School {
   var school = School { state: states.empty() }
   school.take_step(:replan(false))
-  for number in 0..60 {
+  for number in 0..90 {
     school.state.add_question("q{number}", samples.question("grammar", 0, number))
   }
 
@@ -62,9 +65,11 @@ fn School.begin(edit self, student: Student, hour: Pick) -> Text {
   id
 }
 
-fn School.finish(edit self, student: Student, hour: Pick, right: Pick) {
+// Answers until the test ends, or has `limit` answers.
+fn School.sit(edit self, student: Student, hour: Pick, right: Pick, limit: Pick = 3) {
   id = @begin(student, hour)
   while @state.attempts.get(id) is some(attempt) and attempt.status is :asking(asked) {
+    if attempt.answers.size >= limit { return }
     _ = @state.answer(id, student.name, asked.id, if attempt.answers.size < right { 1 } else { 0 })
   }
 }
@@ -72,15 +77,18 @@ fn School.finish(edit self, student: Student, hour: Pick, right: Pick) {
 fn School.take_step(edit self, step: Step) {
   match step {
     :begin(student, hour) => _ = @begin(student, hour)
-    :finish(student, hour, right) => @finish(student, hour, right)
+    :finish(student, hour, right) => @sit(student, hour, right)
     :run_out(student, hour) => {
       _ = @begin(student, hour)
       for id in @state.questions.all().keys() { @state.set_retired(id, true) }
-      @finish(student, hour, 1)
+      @sit(student, hour, 1)
       for id in @state.questions.all().keys() { @state.set_retired(id, false) }
     }
 
-    // Other tests cover when these two are refused.
+    :leave(student, hour, answered) => @sit(student, hour, 1, limit: answered)
+
+    // Other tests cover when these three are refused.
+    :end_early(back) => _ = @state.end_early(@test_id(back)) catch _ {}
     :place(entry) => _ = @state.place(@test_id(entry.back), entry.class.name, ruling("")) catch _ {}
     :cancel(back) => _ = @state.cancel(@test_id(back), ruling("")) catch _ {}
 
@@ -219,6 +227,26 @@ test "the lists and the placements agree with a plain model" (steps: Steps, hour
     school.take_step(step)
     school.check_lists(none)
     school.check_lists(at_hour(hour))
+  }
+}
+
+test "wherever a retake is ended, the lists and the placements agree with the model" {
+  answered: Pick = each(0, 1, 2)
+  steps: List<Step> = [
+    :replan(is_swapped: true),
+    :finish(:ann, hour: 0, right: 2),
+    :place(Entry { back: 0, class: :b }),
+    :finish(:ann, hour: 1, right: 2),
+    :leave(:ann, hour: 2, answered),
+    :end_early(back: 0),
+    :place_together(Entry { back: 0, class: :a }, none),
+    :cancel(back: 0),
+  ]
+
+  var school = School()
+  for step in steps {
+    school.take_step(step)
+    school.check_lists(none)
   }
 }
 
