@@ -85,6 +85,39 @@ test "the question on screen is dropped, and the answers before it are kept" {
   })
 }
 
+// Returns "answered right" for each question that has any answers, by its id.
+fn tallies(staff: TestClient) -> Map<Text, Text> {
+  bank = staff.get("/questions")
+  (ids, counts) = (lines(bank, ["id"]), lines(bank, ["fit.answered", "fit.right"]))
+  var found = Map.of_pairs(List.filled_by(ids.size, i => (ids[i], counts[i])))
+  found.retain((_, count) => count != "0 0")
+  found
+}
+
+// What `tallies` should give if this is the only test that has ended.
+fn tallies_from(staff: TestClient, id: Str) -> Map<Text, Text> {
+  details = staff.get("/tests/{id}")
+  Map.of_pairs(List.filled_by(details.int_at("answers.size"), i => {
+    is_right = details.int_at("answers.{i}.choice") == right
+    (details.text_at("answers.{i}.question_id"), Text(if is_right { "1 1" } else { "1 0" }))
+  }))
+}
+
+test "an ended test's answers count in the statistics from that moment, and only once" {
+  with_test_left((School { tom, ann, id, left, .. }) => {
+    expect tallies(tom).is_empty()
+    expect end(tom, id).status() == 200
+    expect tallies(tom).values() == ["1 1", "1 1", "1 1"] and tallies(tom) == tallies_from(tom, id)
+
+    counted = tom.get("/questions").body
+    expect end(tom, id).status() == 409 and respond(ann, left, right).status() == 409
+    expect place_all(tom, [(id, "B1")]).status() == 200
+    expect tom.get("/questions").body == counted
+    expect tom.post("/tests/{id}/cancellation", "\{}").status() == 200
+    expect tom.get("/questions").body == counted
+  })
+}
+
 test "an ended test can be placed, and an ended retake leaves that class as it is" {
   with_test_left((School { tom, ann, id, .. }) => {
     expect end(tom, id).status() == 200

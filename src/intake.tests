@@ -24,13 +24,15 @@ fn six_classes(width: Level) -> Plan {
 // The students' true levels are spread evenly over this range.
 data Levels { low: F64, high: F64 }
 
-// `errors` has how much harder than their ratings some questions really are.
+// `errors` has how much harder than their ratings some questions really are. If `do_some_leave`,
+// every other student leaves after up to 19 answers, and staff end their test.
 fn run_intake(
   edit state: State,
   size: Int,
   errors: Map<Text, F64>,
   plan: Plan = three_classes(),
   levels: Levels = Levels { low: -4.0, high: 4.0 },
+  do_some_leave: Bool = false,
 ) -> List<Student> {
   state.set_plan("plan", plan)
   for number, question in samples.bank(100) { state.add_question("q{number}", question) }
@@ -40,6 +42,11 @@ fn run_intake(
     (id, level) = ("s{number}", levels.low + rng.float() * (levels.high - levels.low))
     var attempt = state.start_attempt(id, id, Moment.epoch())
     while attempt.current_question() is some(asked) {
+      if do_some_leave and number % 2 == 1 and attempt.answers.size == number / 2 % 20 {
+        attempt = state.end_early(id)
+        break
+      }
+
       difficulty = F64(asked.question.difficulty) + (errors.get(asked.id) else 0.0)
       knows = rng.float() < 1.0 / (1.0 + (difficulty - level).exp())
       attempt = state.answer(id, id, asked.id, if knows { 1 } else { rng.below(4) })
@@ -119,6 +126,18 @@ test "whoever the newcomers are, sound questions stray from their ratings only b
   var school = state.empty()
   _ = run_intake(edit school, 600, Map(), levels: Levels { low, high })
   expect mean_squared_gap(school) <= 1.3
+}
+
+test "tests that staff ended don't make sound questions stray from their ratings" {
+  set_time_limit(5m)
+  (low, high) = each((-4.0, 4.0), (-6.0, -1.0))
+  var school = state.empty()
+  students = run_intake(edit school, 600, Map(), levels: Levels { low, high }, do_some_leave: true)
+  expect students.any(student => student.attempt.status is :needs_teacher(:ended_by_staff))
+
+  tallied = school.questions.all().keys().sum(id => school.tally(id).answered)
+  expect tallied == students.sum(student => student.attempt.answers.size)
+  expect mean_squared_gap(school) <= 1.3 and misfits(school).size <= 2
 }
 
 // Runs an intake of 600, checks what has to hold under any plan, and returns those who were placed.

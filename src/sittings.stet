@@ -77,6 +77,9 @@ pub fn State.end_early(edit self, id: Str) -> Attempt {
   var attempt = error.found(@attempts.get(id))
   attempt.end_early()
   @attempts.put(id, attempt)
+
+  // A test with no answers says nothing of its student's level, so it mustn't move the intake.
+  if not attempt.answers.is_empty() { @tally_answers(attempt) }
   attempt
 }
 
