@@ -1,4 +1,5 @@
 // Staff end a test that its student has left.
+import tasks
 import server/scenarios { Reply, TestClient, kill, start, wait }
 import ./plan { Plan, Skill }
 import ./samples
@@ -191,5 +192,46 @@ test "a test waits until staff end it, and a retake doesn't show the dropped que
     retake = ann.post("/me/tests", "")
     expect retake.status() == 201
     expect retake.text_at("question.id") != left.text_at("question.id")
+  })
+}
+
+test "an answer that races an ending is either kept and counted, or refused" {
+  with_test_left((School { tom, ann, id, left, .. }) => {
+    replies = simulate(only: [], () => {
+      tasks.map_index(2, i => if i == 0 { respond(ann, left, wrong) } else { end(tom, id) })
+    })
+
+    (answer, ending) = (replies[0], replies[1])
+    expect answer.status() == 200 or refusal(answer) == "409 test_ended"
+    expect ending.status() == 200 and ending.text_at("shortfall") == "ended_by_staff"
+
+    details = tom.get("/tests/{id}")
+    expect details.int_at("answers.size") == if answer.status() == 200 { 4 } else { 3 }
+    expect details.json_at("test") == ending.body and tallies(tom) == tallies_from(tom, id)
+  })
+}
+
+test "of two teachers who end a test at once, one ends it, and its answers count once" {
+  with_test_left((School { head, tom, id, .. }) => {
+    staff = [head, tom]
+    statuses = simulate(only: [], () => tasks.map_index(2, i => end(staff[i], id).status()))
+    expect statuses.sorted() == [200, 409] and tallies(tom) == tallies_from(tom, id)
+  })
+}
+
+// Each run has a different fault: a crash, a power loss, a full disk or a failed sync.
+test "whatever fails, a test is ended and counted together or not at all, and a retry does it once" {
+  with_test_left((School { tom, id, .. }) => {
+    staff = tom.with_header("idempotency-key", "Ann went home")
+    reply = simulate(() => end(staff, id))
+
+    if tom.get("/tests/{id}").text_at("test.status") == "in_progress" {
+      expect reply.end is not :status(200) and tallies(tom).is_empty()
+    } else {
+      expect tallies(tom) == tallies_from(tom, id)
+    }
+
+    expect end(staff, id).text_at("shortfall") == "ended_by_staff"
+    expect tallies(tom).values() == ["1 1", "1 1", "1 1"]
   })
 }

@@ -1,7 +1,7 @@
 // Runs the built server at the largest sizes that it allows: a full bank of the longest questions,
-// and the longest test.
+// the longest test, and the longest that staff can end.
 import exec
-import json
+import json { Json }
 import web
 import ./school { Answer, Batch, Plan, Progress, Question, Rows, Skill, logged_in, login, start }
 
@@ -43,19 +43,29 @@ fn fill_bank(head: web.Client) {
   if not is_refused { panic("a full bank didn't refuse another question") }
 }
 
-// Returns the test's id.
-fn sit_longest_test(student: web.Client) -> Text {
+// Begins a test and gives this many answers. Returns the test's id.
+fn sit(student: web.Client, answer_count: Int) -> Text {
   began = Clock.monotonic()
   var progress = student.post_json<Progress>("/me/tests", "\{}"), met = Set<Text>()
   while progress.question is some(question) {
     if not met.add(question.id) { panic("a question came twice") }
+    if progress.answered == answer_count { break }
     answer = json.encode(Answer { question_id: question.id, choice: progress.answered % 2 })
     progress = student.post_json<Progress>("/me/tests/{progress.id}/answers", answer)
   }
 
-  if progress.answered != longest_test { panic("the test ended before its minimums") }
-  Console.print("each answer took {(Clock.monotonic() - began) / longest_test}")
+  if progress.answered != answer_count { panic("the test ended before its minimums") }
+  Console.print("each answer took {(Clock.monotonic() - began) / answer_count}")
   progress.id
+}
+
+data Summary is Json { shortfall: Text? }
+
+fn end_early(head: web.Client, id: Str) {
+  began = Clock.monotonic()
+  ended = head.post_json<Summary>("/tests/{id}/ending", "\{}")
+  if ended.shortfall != "ended_by_staff" { panic("the test wasn't ended") }
+  Console.print("ending a test took {Clock.monotonic() - began}")
 }
 
 fn main() {
@@ -63,13 +73,15 @@ fn main() {
   head = logged_in("head")
   fill_bank(head)
   _ = head.post("/people", :json(login("ann")))
-  id = sit_longest_test(logged_in("ann"))
-  before = head.get("/tests/{id}").body
+  ann = logged_in("ann")
+  ids = [sit(ann, longest_test), sit(ann, longest_test - 1)]
+  end_early(head, ids[1])
+  before = ids.map(id => head.get("/tests/{id}").body)
 
   // It's all really on the disk.
   _ = exec.stop(server, :kill, 0s)
   server = start()
-  if head.get("/tests/{id}").body != before { panic("the test changed in a restart") }
+  if ids.map(id => head.get("/tests/{id}").body) != before { panic("a test changed in a restart") }
   if head.get_json<Rows>("/questions?limit=200").items.is_empty() { panic("the bank is lost") }
   if not head.get_json<Rows>("/misfits").items.is_empty() { panic("one answer made a misfit") }
   if exec.stop(server, :term, 10s) is not :exited(0) { panic("the server didn't stop cleanly") }
