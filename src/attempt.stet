@@ -201,6 +201,11 @@ pub fn Attempt.class_name(self) -> Text? { @plan.classes[try @status.class()] }
 
 // Staff end a test that its student has left. The question on screen is dropped, unmarked.
 pub fn Attempt.end_early(edit self) {
+  // Any test in progress can be ended, and no other. Nothing changes but its status.
+  claim succeeds == (old @status is :asking(_))
+  claim if succeeds { @status is :needs_teacher(:ended_by_staff) } else { @status == old @status }
+  claim identical(self, Attempt { ..old self, status: @status })
+
   if @status is not :asking(_) {
     fail error.conflict("this test has ended", code: "test_ended")
   }
@@ -250,6 +255,8 @@ pub fn Attempt.cancel(edit self, take ruling: Ruling) {
 // Returns whether the test needs a teacher who is allowed to place it. The stopping rule has
 // already looked at the minimums, but staff can end a test at any point.
 pub fn Attempt.awaits_placement(self) -> Bool {
+  claim if @status is :needs_teacher(:ended_by_staff) { result == has_minimums(@plan, @answers) }
+
   match @status {
     :needs_teacher(:reached_max_questions | :no_questions_left) => true
     :needs_teacher(:ended_by_staff) => covers_every_skill(@plan, @answers)

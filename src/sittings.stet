@@ -74,6 +74,17 @@ pub fn State.answer(edit self, id: Str, student: Str, question_id: Str, choice: 
 }
 
 pub fn State.end_early(edit self, id: Str) -> Attempt {
+  claim succeeds == ((old self).attempts.row(id)?.status is some(:asking(_)))
+  claim if succeeds {
+    @attempts.row(id) == result and result.status is :needs_teacher(:ended_by_staff)
+  }
+
+  // No student gains or loses an answer or a class, in this test or any other.
+  claim every any_id: Text {
+    @attempts.row(any_id)?.answers == (old self).attempts.row(any_id)?.answers
+      and @attempts.row(any_id)?.status.class() == (old self).attempts.row(any_id)?.status.class()
+  }
+
   var attempt = error.found(@attempts.get(id))
   attempt.end_early()
   @attempts.put(id, attempt)

@@ -120,6 +120,13 @@ pub data Suggestion {
 }
 
 fn suggestion_for(state: State, scope: Scope, id: Str, attempt: Attempt) -> Suggestion? {
+  // A test that staff ended too early to be placed is never suggested.
+  claim if result is not none and attempt.status is :needs_teacher(:ended_by_staff) {
+    every skill in attempt.plan.skills {
+      attempt.answers.count(answer => answer.skill == skill.name) >= skill.minimum
+    }
+  }
+
   if not is_waiting_on(state, scope, id, attempt) or not attempt.awaits_placement() { return none }
 
   likeliest = attempt.estimate.likeliest_class()
