@@ -50,6 +50,7 @@ another shell, set up a very small school and take its test:
 | Staff | `GET /close-calls` | Tests that wait for a teacher, and then placements near a boundary |
 | Staff | `GET /tests`, `GET /people/:id/tests` | Estimates, each class's chance and scores by skill |
 | Staff | `GET /tests/:id` | The same, with every answer and the estimate after it |
+| Staff | `POST /tests/:id/ending` | `{}`. Ends a test that its student has left |
 | Staff | `POST /tests/:id/placement` | `class`, and a `note` if wanted |
 | Staff | `POST /tests/:id/cancellation` | A `note`, or `{}` |
 | Staff | `GET /suggestions` | Each waiting student's likeliest `class` and its `percent`. Takes `min_percent` |
@@ -62,6 +63,16 @@ another shell, set up a very small school and take its test:
 Choices are counted from 0. A list has `items` and `next`, and takes `?from=NEXT&limit=50`. A refusal
 has an `error` code and a `message`. Send an `idempotency-key` header to retry a write safely. A test's
 `status` is `in_progress`, `placed`, `needs_teacher` or `canceled`.
+
+### When a student leaves a test
+
+It stays in progress until staff end or cancel it. Ending it drops the question on screen, and keeps
+the answers and the estimate. The answers then count in the questions' statistics, and the test needs
+a teacher, with the `shortfall` `ended_by_staff`. The student may begin a retake. Ending a test that
+isn't in progress gets 409 `test_ended`, and so does a late answer.
+
+The minimums still hold, so compare `answered` with `minimum` in the test's `skills` before you end it.
+If one is short, the test will be a close call, but it won't be suggested and can't be placed.
 
 ### Where a student stands
 
@@ -134,7 +145,9 @@ machine, and the server about 200 MB. It then starts in 1 s, or in 8 s if they'r
 
 With 10,000 tests saved, `/suggestions`, `/class-list` and `/classes` each take up to about 40 ms.
 Placing 1,000 students takes under 0.2 s if their tests have 40 answers. With 200 answers each and the
-longest names it takes about 0.6 s, of the 1 s that a write may use.
+longest names it takes about 0.6 s, of the 1 s that a write may use. Ending the longest test takes
+about 3 ms, and while such tests wait for a class, every 200 add about 7 ms to `/suggestions` and
+`/classes`.
 
 ## What's proved and what's tested
 
@@ -153,22 +166,27 @@ rules in NOTES.md.
    `max_questions`. An answer that ends a test without a class marks it for a teacher, and it's then
    among the close calls until staff place or cancel it. Sending that list in pages is only tested.
 4. An answer is taken only for the current question, is marked and rated by the version that was
-   shown, and is never changed or removed. A test moves on only by one such answer, or by a ruling.
+   shown, and is never changed or removed. A test moves on only by one such answer, by an ending or by
+   a ruling.
 5. Only its student's account answers a test, though staff can reset that account's password. When a
    student reads, begins, resumes or answers one, the reply or refusal doesn't depend on anyone else's
    tests, on the questions that others have met, on the statistics of questions and levels, or on a
    ruling's note, teacher or time. A student's list has only their own tests, shown in the same way.
-6. Only staff change the plan or the questions, place a student by hand or cancel a test. They can
-   place one only once the test has ended, and a canceled test never changes again. Those replies to
-   a student don't depend on any right choice, with one exception: once an answer is saved, what
-   comes next depends on whether it was right. Every route needs staff, apart from a student's four,
-   signing in and out, changing one's password and `/healthz`.
+6. Only staff change the plan or the questions, place a student by hand, end a test early or cancel
+   it. They can place one only once the test has ended, and a canceled test never changes again. Those
+   replies to a student don't depend on any right choice, with one exception: once an answer is saved,
+   what comes next depends on whether it was right. Every route needs staff, apart from a student's
+   four, signing in and out, changing one's password and `/healthz`.
 7. Placing students together never changes a test that has a class. If it succeeds, every entry's test
    has the class that was sent, by that ruling. That a refused list changes nothing is the store's
    job, and is only tested.
 8. The test that gives a student their class is their newest that has one, and no student has two such
    tests. Finding the disabled accounts, and making the lists and their pages from those tests, is
    only tested.
+9. Staff can end any test in progress, and no other. It then needs a teacher, and its estimate is as it
+   was. No test gains or loses an answer by that.
+10. An ending gives no test a class, and takes none away. A test that was ended short of a minimum is
+    never suggested.
 
 The proofs about replies (src/privacy.stet) trust each handler to pass the real caller and to send
 what it's given, and say nothing of timing. They leave out the count of recent uses, through which
@@ -188,9 +206,10 @@ wording comes twice.
 - Who is waiting, what's suggested, which entry of a list is refused and why, and the counts in
   `/classes`. These and the class lists are compared with a plain model, on generated histories.
 - Which questions are misfits. That's tried on simulated intakes of weak, middling and strong students.
+- That an ended test's answers count in the statistics once, and the dropped question not at all.
 - That choices, classes and skills which look the same are refused.
 - That the whole server keeps those secrets, including the length and order of a student's list. It's
   run with and without a secret, and students have to be sent the same bytes by every route.
 - Which roles count as staff, and the rules about accounts.
-- That answers survive crashes, power cuts, a full disk and simultaneous requests, and that a list of
-  placements comes through those whole or not at all.
+- That answers survive crashes, power cuts, a full disk and simultaneous requests, and that an ending
+  or a list of placements comes through those whole or not at all.
