@@ -74,6 +74,8 @@ isn't in progress gets 409 `test_ended`, and so does a late answer.
 The minimums still hold, so compare `answered` with `minimum` in the test's `skills` before you end it.
 If one is short, the test will be a close call, but it won't be suggested and can't be placed.
 
+Once any test has been ended, a release from before this route won't start on the data.
+
 ### Where a student stands
 
 Leave out disabled accounts, and tests that are in progress or canceled. Of the tests that remain, a
