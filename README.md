@@ -153,46 +153,47 @@ about 3 ms, and while such tests wait for a class, every 200 add about 7 ms to `
 
 ## What's proved and what's tested
 
-The proofs take the store, the router and the sign-in library on trust. The numbers are those of the
-rules in NOTES.md.
+The proofs take the store, the router and the sign-in library on trust. They cover how the saved data
+may change, and the code that decides each reply. That a route passes that code the real caller and what
+was sent, and then saves and sends the outcome, is only tested. So is cutting any list into pages. The
+numbers are those of the rules in NOTES.md.
 
 **Proved:**
-1. No route puts a question to a student who has met it, in this test or an earlier one, or who has
-   met its wording under any id. A question is shown as the bank has it, and never once retired.
-   Every wording in the bank is reserved for its question, for good. Which wordings count as the same
-   is only tested, and so is taking over a bank from an older release.
+1. A student is never asked a question that they've met, in this test or an earlier one, even under
+   another id. Each wording in the bank is reserved for its question, for good. A question is chosen
+   only if it isn't retired, and is asked as the bank has it then. A later edit or retirement doesn't
+   take it off the student's screen. Which wordings count as the same is only tested, and so is taking
+   over a bank from an older release.
 2. Nobody is placed, even by a teacher, before every skill has had its minimum.
 3. The service places a student as soon as the minimums are met and a class's estimated chance has
    reached the plan's confidence, and never otherwise. That estimate is the model's result for the
    test's own plan and all of its answers. The model's arithmetic is only tested. No test runs past
    `max_questions`. An answer that ends a test without a class marks it for a teacher, and it's then
-   among the close calls until staff place or cancel it. Sending that list in pages is only tested.
+   among the close calls until staff place or cancel it.
 4. An answer is taken only for the current question, is marked and rated by the version that was
-   shown, and is never changed or removed. A test moves on only by one such answer, by an ending or by
-   a ruling.
-5. Only its student's account answers a test, though staff can reset that account's password. When a
-   student reads, begins, resumes or answers one, the reply or refusal doesn't depend on anyone else's
-   tests, on the questions that others have met, on the statistics of questions and levels, or on a
-   ruling's note, teacher or time. A student's list has only their own tests, shown in the same way.
+   shown, and is never changed or removed. A test moves on only by one such answer, or when staff end,
+   place or cancel it.
+5. Only its student's account answers a test, though staff can reset that account's password. A
+   student's list has only their own tests. When they read, begin, resume or answer one, the reply or
+   refusal doesn't depend on anyone else's tests, on the school's statistics, or on a ruling's note,
+   teacher or time. The exception is resting: what others were asked lately affects which question
+   comes next. Nothing is proved about how long a reply takes.
 6. Only staff change the plan or the questions, place a student by hand, end a test early or cancel
-   it. They can place one only once the test has ended, and a canceled test never changes again. Those
-   replies to a student don't depend on any right choice, with one exception: once an answer is saved,
-   what comes next depends on whether it was right. Every route needs staff, apart from a student's
-   four, signing in and out, changing one's password and `/healthz`.
+   it. They can place a student only once the test has ended, and a canceled test never changes again.
+   Every route needs staff, apart from a student's four, signing in and out, changing one's password
+   and `/healthz`. Until a student's answer to a question is taken, the replies in rule 5 don't depend
+   on its right choice. That they aren't then sent the right choice, their mark or their estimate is
+   only tested.
 7. Placing students together never changes a test that has a class. If it succeeds, every entry's test
    has the class that was sent, by that ruling. That a refused list changes nothing is the store's
    job, and is only tested.
 8. The test that gives a student their class is their newest that has one, and no student has two such
-   tests. Finding the disabled accounts, and making the lists and their pages from those tests, is
-   only tested.
+   tests. Finding the disabled accounts, making the class lists from those tests, and a suggestion's
+   `current_class` are only tested.
 9. Staff can end any test in progress, and no other. It then needs a teacher, and its estimate is as it
    was. No test gains or loses an answer by that.
 10. An ending gives no test a class, and takes none away. A test that was ended short of a minimum is
     never suggested.
-
-The proofs about replies (src/privacy.stet) trust each handler to pass the real caller and to send
-what it's given, and say nothing of timing. They leave out the count of recent uses, through which
-other students' tests do affect the choice of question.
 
 **Checked at every write:** that a test begins under the plan in force, and the other named rules in
 src/state.stet, which are proved too. Three things are proved from an empty store and never checked
@@ -210,8 +211,8 @@ wording comes twice.
 - Which questions are misfits. That's tried on simulated intakes of weak, middling and strong students.
 - That an ended test's answers count in the statistics once, and the dropped question not at all.
 - That choices, classes and skills which look the same are refused.
-- That the whole server keeps those secrets, including the length and order of a student's list. It's
-  run with and without a secret, and students have to be sent the same bytes by every route.
+- That the whole server keeps the secrets of rules 5 and 6, even in the length and order of a student's
+  list. It's run with and without a secret, and students have to be sent the same bytes by every route.
 - Which roles count as staff, and the rules about accounts.
 - That answers survive crashes, power cuts, a full disk and simultaneous requests, and that an ending
   or a list of placements comes through those whole or not at all.
