@@ -4,7 +4,9 @@ import server/scenarios { Reply, TestClient, kill, start, wait }
 import ./plan { Plan, Skill }
 import ./samples
 import ./scenes { enrolled, logged_in, respond, school, upload, with_server }
-import ./staff_steps { class_list, class_sizes, lines, place_all, place_one, suggested }
+import ./staff_steps {
+  class_list, class_sizes, end, lines, place_all, place_one, refusal, suggested,
+}
 
 with scenarios
 
@@ -38,10 +40,6 @@ fn with_test_left(scene: fn(School)) {
     scene(School { head, tom, ann, id: left.text_at("id"), left })
   })
 }
-
-fn end(staff: TestClient, id: Str) -> Reply { staff.post("/tests/{id}/ending", "\{}") }
-
-fn refusal(reply: Reply) -> Text { "{reply.status()} {reply.text_at("error")}" }
 
 fn expect_already_ended(staff: TestClient, id: Str) {
   before = staff.get("/tests/{id}").body

@@ -1,4 +1,4 @@
-// What staff do in the scenes about classes: read the lists, and place students.
+// What staff do in the scenes about classes: read the lists, end tests, and place students.
 import json
 import server/scenarios { Reply, TestClient }
 import ./standing { Placement }
@@ -21,6 +21,10 @@ pub fn class_list(staff: TestClient, class: Str, query: Str = "") -> List<Text> 
 pub fn class_sizes(staff: TestClient, query: Str = "") -> List<Text> {
   lines(staff.get("/classes?{query}"), ["class", "is_in_plan", "students", "suggested"])
 }
+
+pub fn end(staff: TestClient, id: Str) -> Reply { staff.post("/tests/{id}/ending", "\{}") }
+
+pub fn refusal(reply: Reply) -> Text { "{reply.status()} {reply.text_at("error")}" }
 
 pub fn place_one(staff: TestClient, test_id: Str, class: Str) -> Reply {
   staff.post("/tests/{test_id}/placement", json.object().put("class", class).finish())
