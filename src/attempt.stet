@@ -155,6 +155,10 @@ pub fn Attempt.answer(edit self, question_id: Str, choice: Size, source: Questio
     }
   }
 
+  claim if succeeds and @status is :needs_teacher(shortfall) {
+    (shortfall == :minimum_not_met) == not has_minimums(@plan, @answers)
+  }
+
   :asking(asked) = @status else fail error.conflict("this test has ended", code: "test_ended")
   if asked.id != question_id {
     fail error.conflict("that isn't the question being asked", code: "wrong_question")
@@ -183,6 +187,12 @@ pub fn Attempt.answer(edit self, question_id: Str, choice: Size, source: Questio
 spec fn may_place(plan: Plan, answers: [Answer], estimate: Estimate) -> Bool {
   (any percent in estimate.class_percents { percent >= plan.confidence_percent })
     and has_minimums(plan, answers)
+}
+
+// The test is over, and can never be placed. `answer` claims when it gives the first reason.
+pub spec fn Attempt.fell_short(self) -> Bool {
+  @status is :needs_teacher(:minimum_not_met)
+    or (@status is :needs_teacher(:ended_by_staff) and not has_minimums(@plan, @answers))
 }
 
 spec fn has_minimums(plan: Plan, answers: [Answer]) -> Bool {

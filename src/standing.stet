@@ -74,10 +74,17 @@ fn is_waiting_on(state: State, scope: Scope, id: Str, attempt: Attempt) -> Bool 
     and newer_test(state, attempt.student, id, newer => scope.counts(newer)) is none
 }
 
-spec fn gives_class(scope: Scope, attempt: Attempt) -> Bool {
-  attempt.status is :placed(_) | :placed_by_teacher(_, _)
-    and not scope.disabled.has(attempt.student)
+spec fn is_in_scope(scope: Scope, attempt: Attempt) -> Bool {
+  not scope.disabled.has(attempt.student)
     and if scope.since is some(moment) { attempt.started >= moment }
+}
+
+spec fn gives_class(scope: Scope, attempt: Attempt) -> Bool {
+  attempt.status is :placed(_) | :placed_by_teacher(_, _) and is_in_scope(scope, attempt)
+}
+
+spec fn could_be_placed(scope: Scope, attempt: Attempt) -> Bool {
+  attempt.status is :needs_teacher(_) and not attempt.fell_short() and is_in_scope(scope, attempt)
 }
 
 // Returns none unless this is the test that gives its student their class.
@@ -120,6 +127,16 @@ pub data Suggestion {
 }
 
 fn suggestion_for(state: State, scope: Scope, id: Str, attempt: Attempt) -> Suggestion? {
+  // A test loses its suggestion only to a newer one that has a class, or could be given one.
+  claim (result is not none)
+    == (could_be_placed(scope, attempt) and every newer: Text {
+      if newer > id
+          and state.attempts.row(newer) is some(other)
+          and other.student == attempt.student {
+        not gives_class(scope, other) and not could_be_placed(scope, other)
+      }
+    })
+
   // A test that staff ended too early to be placed is never suggested.
   claim if result is not none and attempt.status is :needs_teacher(:ended_by_staff) {
     every skill in attempt.plan.skills {

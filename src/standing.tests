@@ -120,16 +120,19 @@ fn School.class_test(self, student: Str, since: Moment?) -> Test? {
   @remaining(student, since).last_where(it => it.attempt.class_name() is not none)
 }
 
+// Under both plans, it takes two answers to meet the minimum.
+fn School.newest_full_test(self, student: Str, since: Moment?) -> Test? {
+  @remaining(student, since).last_where(it => it.attempt.answers.size >= 2)
+}
+
 fn School.waiting_test(self, student: Str, since: Moment?) -> Test? {
-  newest = try @remaining(student, since).last()
+  newest = try @newest_full_test(student, since)
   if newest.attempt.status.progress() == :needs_teacher { newest } else { none }
 }
 
 fn School.expected_suggestions(self, since: Moment?) -> List<Suggestion> {
   found = Student.all.filter_map(student => {
     Test { id, attempt } = try @waiting_test(student.name, since)
-    if attempt.answers.size < 2 { return none }
-
     percent = try attempt.estimate.class_percents.max()
     some(Suggestion {
       test_id: id,
@@ -167,7 +170,9 @@ fn School.expected_refusal(self, placements: [Placement]) -> Text? {
   for index, placement in placements {
     field = "placements[{index}]"
     attempt = @state.attempts.get(placement.test_id) else return "not_found {field}"
-    if @waiting_test(attempt.student, none)?.id != placement.test_id
+    if attempt.status.progress() != :needs_teacher
+        or @disabled.has(attempt.student)
+        or (@newest_full_test(attempt.student, none) is some(it) and it.id > placement.test_id)
         or placements[..index].any(earlier => earlier.test_id == placement.test_id) {
       return "not_waiting {field}"
     }
