@@ -1,10 +1,7 @@
 # Notes
 
 ## Open questions
-- Should staff be able to place a student whose test they ended before every skill had its minimum?
-  The ticket says that an ended test can be suggested and placed, but SPEC.md and rule 2 forbid any
-  placement before the minimums. The rule is kept. Such a test is ended, and is a close call with
-  `ended_by_staff`, but it isn't suggested, and placing it gets 409 `minimum_not_met`.
+None.
 
 ## Rules that must always hold
 1. I never meet the same question twice, even on a retake.
@@ -19,6 +16,7 @@
 8. An enabled student who has a class is on that class's list once, and on no other.
 9. Ending my test keeps every answer that I gave, and marks nothing that I didn't answer.
 10. Ending my test never gives me a class or takes one away.
+11. A retake that's too short to be placed never costs me my suggestion.
 
 ## Other rules
 - A question counts as met once it's shown. Resuming a test shows the unanswered question again.
@@ -31,7 +29,6 @@
 - A test doesn't begin unless the student has enough unmet questions for every minimum.
 - A test misses a minimum only if staff end it early, or if they retire questions or move them to
   another skill during it. It's marked for a teacher, who can only cancel it and ask for a retake.
-  Until then, if it's the student's newest, an earlier test of theirs isn't suggested either.
 - A student may retake the test as often as there are enough questions that they haven't met, and so
   can read nearly the whole bank.
 - A test never expires. Staff can cancel any test, for good, and it then gives no class.

@@ -79,8 +79,9 @@ Once any test has been ended, a release from before this route won't start on th
 ### Where a student stands
 
 Leave out disabled accounts, and tests that are in progress or canceled. Of the tests that remain, a
-student's class is that of their newest test that has one, and they're waiting if their newest test
-needs a teacher. So after a retake they can both have a class and be waiting.
+student's class is that of their newest test that has one. They're waiting on a test that needs a
+teacher, unless a newer one has had every minimum. So after a retake they can both have a class and be
+waiting, and a retake that's short of a minimum leaves them waiting on the test before it.
 
 `/suggestions` lists the waiting students whose test has had every minimum, oldest test first, each
 with any `current_class`. On a tie it suggests the lowest class. A suggestion places nobody, and
@@ -194,6 +195,9 @@ numbers are those of the rules in NOTES.md.
    was. No test gains or loses an answer by that.
 10. An ending gives no test a class, and takes none away. A test that was ended short of a minimum is
     never suggested.
+11. A test that needs a teacher and has had every minimum is suggested, unless its student is disabled,
+    `since` leaves it out, or a newer test has a class or could be given one. Making `/suggestions` and
+    `/classes` from those tests, and that `/placements` then takes them, are only tested.
 
 **Checked at every write:** that a test begins under the plan in force, and the other named rules in
 src/state.stet, which are proved too. Three things are proved from an empty store and never checked
@@ -206,8 +210,8 @@ wording comes twice.
 - Choosing the most revealing question, taking turns among skills, and resting.
 - That an uncertain test goes on while there are questions for it, and isn't sent to a teacher early.
 - Which placements are close calls, and what the replies say.
-- Who is waiting, what's suggested, which entry of a list is refused and why, and the counts in
-  `/classes`. These and the class lists are compared with a plain model, on generated histories.
+- Which class is suggested, which entry of a list is refused and why, and the counts in `/classes`.
+  These and the class lists are compared with a plain model, on generated histories.
 - Which questions are misfits. That's tried on simulated intakes of weak, middling and strong students.
 - That an ended test's answers count in the statistics once, and the dropped question not at all.
 - That choices, classes and skills which look the same are refused.

@@ -27,8 +27,13 @@ fn Scope.counts_as_placed(self, attempt: Attempt) -> Bool {
   attempt.status.class() is not none and @counts(attempt)
 }
 
+// A test that's short of a minimum can never give a class, so it takes no earlier test's place.
+fn Scope.counts_as_complete(self, attempt: Attempt) -> Bool {
+  @counts(attempt) and (attempt.status.class() is not none or attempt.awaits_placement())
+}
+
 // Ids are in the order that the tests began. This returns the first match, so asking it of each of
-// a student's tests takes one pass over them, however many retakes there are.
+// a student's tests that match takes one pass over them, however many retakes there are.
 fn newer_test(state: State, student: Str, id: Str, matches: pure fn(Attempt) -> Bool) -> Text? {
   claim if result is some(found) {
     found > id
@@ -71,7 +76,7 @@ fn newer_test(state: State, student: Str, id: Str, matches: pure fn(Attempt) -> 
 fn is_waiting_on(state: State, scope: Scope, id: Str, attempt: Attempt) -> Bool {
   attempt.status is :needs_teacher(_)
     and scope.counts(attempt)
-    and newer_test(state, attempt.student, id, newer => scope.counts(newer)) is none
+    and newer_test(state, attempt.student, id, newer => scope.counts_as_complete(newer)) is none
 }
 
 spec fn is_in_scope(scope: Scope, attempt: Attempt) -> Bool {
@@ -144,7 +149,7 @@ fn suggestion_for(state: State, scope: Scope, id: Str, attempt: Attempt) -> Sugg
     }
   }
 
-  if not is_waiting_on(state, scope, id, attempt) or not attempt.awaits_placement() { return none }
+  if not attempt.awaits_placement() or not is_waiting_on(state, scope, id, attempt) { return none }
 
   likeliest = attempt.estimate.likeliest_class()
   Suggestion {
