@@ -1,9 +1,12 @@
 // What a retake does to a student's earlier tests.
+import tasks
 import server/scenarios { TestClient }
 import ./plan { Plan, Skill }
 import ./samples
 import ./scenes { enrolled, respond, school, upload, with_server }
-import ./staff_steps { class_list, class_sizes, end, lines, place_all, refusal, suggested }
+import ./staff_steps {
+  class_list, class_sizes, end, lines, place_all, place_one, refusal, suggested,
+}
 
 with scenarios
 
@@ -12,6 +15,9 @@ const wrong = 0
 
 // A test with these answers needs a teacher, and is suggested for A2 at 48.
 const mixed = [right, wrong, right, wrong, right, wrong]
+
+// These place a student in A1.
+const all_wrong = [wrong; 5]
 
 // The scene is given the admin.
 fn with_school(scene: fn(TestClient)) {
@@ -90,5 +96,78 @@ test "a student waits on an ended retake that has had its minimum, even after a 
 
     _ = leave_test(head, ann, [])
     expect suggested_tests(head) == ["{retake} B1 61"]
+  })
+}
+
+fn classes_of(staff: TestClient, student: Str) -> List<Text> {
+  classes: List<Text> = ["A1", "A2", "B1"]
+  classes.filter(class => class_list(staff, class).has(student))
+}
+
+test "a test can't be placed while a newer one has a class, but can be canceled" {
+  with_school(head => {
+    ed = enrolled(head, "ed")
+    (first, retake) = (take_test(ed, mixed), take_test(ed, all_wrong))
+    before = head.get("/tests").body
+
+    refused = place_one(head, first, "B1")
+    expect refusal(refused) == "409 newer_test_placed"
+    expect refused.text_at("message").contains(retake)
+    expect refusal(place_one(head, first, "Z9")) == "400 unknown_class"
+    expect head.get("/tests").body == before and classes_of(head, "ed") == ["A1"]
+    expect head.get("/tests/{first}").text_at("test.status") == "needs_teacher"
+    expect close_calls(head) == [first]
+
+    expect place_one(head, retake, "B1").status() == 200 and classes_of(head, "ed") == ["B1"]
+    expect head.post("/tests/{first}/cancellation", "\{}").status() == 200
+    expect refusal(place_one(head, first, "B1")) == "409 test_canceled"
+    expect close_calls(head) == [] and classes_of(head, "ed") == ["B1"]
+  })
+}
+
+test "a test can be placed if its retakes are canceled, in progress or without a class" {
+  with_school(head => {
+    ed = enrolled(head, "ed")
+    (first, retake) = (take_test(ed, mixed), take_test(ed, all_wrong))
+    expect head.post("/tests/{retake}/cancellation", "\{}").status() == 200
+    expect place_one(head, first, "B1").status() == 200 and classes_of(head, "ed") == ["B1"]
+
+    third = take_test(ed, [])
+    expect place_one(head, first, "A2").status() == 200 and classes_of(head, "ed") == ["A2"]
+    expect end(head, third).status() == 200
+    expect place_one(head, first, "A2").status() == 200 and classes_of(head, "ed") == ["A2"]
+  })
+}
+
+test "a test can't be placed over several newer ones, and the newest with a class is named" {
+  with_school(head => {
+    ed = enrolled(head, "ed")
+    ids = List.filled_by(3, _ => take_test(ed, all_wrong))
+    _ = take_test(ed, mixed)
+
+    // A disabled account can be enabled again, and its newest class would then stand.
+    student_id = head.get("/tests/{ids[0]}").text_at("test.student_id")
+    for is_enabled in [true, false] {
+      access = "\{\"is_enabled\":{is_enabled}}"
+      expect head.put("/people/{student_id}/access", access).status() == 204
+      refused = place_one(head, ids[0], "B1")
+      expect refusal(refused) == "409 newer_test_placed"
+      expect refused.text_at("message").contains(ids[2])
+    }
+  })
+}
+
+test "when a test and its retake are placed at once, the retake gives the class" {
+  with_school(head => {
+    (tom, ed) = (enrolled(head, "tom", "teacher"), enrolled(head, "ed"))
+    (staff, ids) = ([head, tom], [take_test(ed, mixed), take_test(ed, mixed)])
+    replies = simulate(only: [], () => {
+      tasks.map_index(2, i => place_one(staff[i], ids[i], if i == 0 { "B1" } else { "A1" }))
+    })
+
+    expect replies[1].status() == 200 and classes_of(head, "ed") == ["A1"]
+    if replies[0].status() != 200 {
+      expect refusal(replies[0]) == "409 newer_test_placed" and close_calls(head) == [ids[0]]
+    }
   })
 }
