@@ -95,6 +95,19 @@ pub fn State.end_early(edit self, id: Str) -> Attempt {
 }
 
 pub fn State.place(edit self, id: Str, class_name: Str, ruling: Ruling) -> Attempt {
+  // The class is then the student's, since no newer test of theirs has one.
+  claim if succeeds {
+    @attempts.row(id) == result and result.class_name() == class_name
+  }
+
+  claim if succeeds {
+    every newer: Text {
+      if newer > id and @attempts.row(newer) is some(other) and other.student == result.student {
+        other.status.class() is none
+      }
+    }
+  }
+
   var attempt = error.found(@attempts.get(id))
   attempt.place(class_name, ruling)
   @attempts.put(id, attempt)

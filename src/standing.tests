@@ -87,11 +87,11 @@ fn School.take_step(edit self, step: Step) {
 
     :leave(student, hour, answered) => @sit(student, hour, 1, limit: answered)
 
-    // Other tests cover when these three are refused.
+    // Other tests cover when these two are refused.
     :end_early(back) => _ = @state.end_early(@test_id(back)) catch _ {}
-    :place(entry) => _ = @state.place(@test_id(entry.back), entry.class.name, ruling("")) catch _ {}
     :cancel(back) => _ = @state.cancel(@test_id(back), ruling("")) catch _ {}
 
+    :place(entry) => @check_placing_one(@test_id(entry.back), entry.class.name)
     :place_together(first, second) =>
       @check_placing(if second is some(entry) { [first, entry] } else { [first] })
     :toggle_access(student) => if not @disabled.add(student.name) {
@@ -186,6 +186,29 @@ fn School.expected_refusal(self, placements: [Placement]) -> Text? {
   none
 }
 
+// Disabled accounts aren't left out here, since they can be enabled again.
+fn School.newest_with_class(self, student: Str) -> Text? {
+  @state.attempts.all()
+    .to_list()
+    .last_where(((_, it)) => { it.student == student and it.class_name() is not none })?.0
+}
+
+// Either the class is then the student's, or the test can't be placed, or a newer one has a class.
+fn School.check_placing_one(edit self, id: Str, class: Str) {
+  var alone = @state.attempts.get(id) else return
+  can_be_placed = alone.place(class, ruling("")) succeeds
+  _ = @state.place(id, class, ruling("")) catch e {
+    expect ("{e.code}" == "newer_test_placed") == can_be_placed
+    if can_be_placed {
+      expect @newest_with_class(alone.student) is some(newer) and newer > id
+    }
+
+    return
+  }
+
+  expect @newest_with_class(alone.student) == id and @state.attempts.get(id) == alone
+}
+
 fn School.check_placing(edit self, entries: [Entry]) {
   placements =
     entries.map(entry => Placement { test_id: @test_id(entry.back), class: entry.class.name })
@@ -251,6 +274,27 @@ test "wherever a retake is ended, the lists and the placements agree with the mo
   var school = School()
   for step in steps {
     school.take_step(step)
+    school.check_lists(none)
+  }
+}
+
+test "whatever came of three tests, placing any of them agrees with the model" {
+  histories: List<List<Step>> = [
+    [:finish(:ann, hour: 0, right: 0)],  // The service places her.
+    [:finish(:ann, hour: 0, right: 2)],
+    [:finish(:ann, hour: 0, right: 2), :place(Entry { back: 0, class: :b })],
+    [:finish(:ann, hour: 0, right: 0), :cancel(back: 0)],
+    [:begin(:ann, hour: 0), :end_early(back: 0)],
+    [:finish(:bo, hour: 0, right: 0)],
+  ]
+
+  var school = School()
+  for _ in 0..3 {
+    for step in each(histories) { school.take_step(step) }
+  }
+
+  for back in reverse 0..3 {
+    school.take_step(:place(Entry { back, class: :c }))
     school.check_lists(none)
   }
 }

@@ -167,6 +167,16 @@ pub State is saved_state.Stored {
       tx.keeps_rule("staff place a student only once the test has ended", placed_once_ended)
     proved require kept_placed_once_ended
 
+    gives_the_class = attempts.all_changes(before.attempts, (id, _, now) => {
+      attempt = now else return true
+      if attempt.status is not :placed_by_teacher(_, _) { return true }
+
+      retakes = attempts.all_with_key(it => it.student, attempt.student).after(id)
+      not retakes.map(row => row.read(it => it.status.class() is not none)).has(true)
+    })
+
+    tx.guard_rule("a test that staff place gives its student their class", gives_the_class)
+
     // The prover can't follow this one through the store, so `start_attempt` claims it too.
     under_current_plan = attempts.all_changes(before.attempts, (_, was, now) => {
       was is not none or now?.plan == in_force(before.plans)

@@ -283,6 +283,20 @@ test "staff place a student only once the test has ended" {
   expect not is_allowed(rule, before, "tom", :teacher, state => state.attempts.put("t", placed))
 }
 
+test "a test that staff place gives its student their class" {
+  rule = "a test that staff place gives its student their class"
+  var before = ended(), placed = ended()
+  attempt = placed.place("t", "B", toms_ruling())
+
+  // Ann's other test is older or newer, and has a class or is canceled.
+  (other, is_canceled) = (each("s", "u"), each(false, true))
+  before.attempts.insert(other, attempt)
+  if is_canceled { _ = before.cancel(other, toms_ruling()) }
+
+  allowed = is_allowed(rule, before, "tom", :teacher, state => state.attempts.put("t", attempt))
+  expect allowed == (other == "s" or is_canceled)
+}
+
 test "a retired question isn't asked, and a use is forgotten after 500 others" {
   var state = stocked()
   for student in 0..501 {
