@@ -17,6 +17,7 @@ None.
 9. Ending my test keeps every answer that I gave, and marks nothing that I didn't answer.
 10. Ending my test never gives me a class or takes one away.
 11. A retake that's too short to be placed never costs me my suggestion.
+12. When staff place my test and get 200, that class is mine.
 
 ## Other rules
 - A question counts as met once it's shown. Resuming a test shows the unanswered question again.
@@ -42,8 +43,8 @@ None.
   next question can still hint at how the last answer went.
 - Other students affect a test only by making questions rest. So with a very low `rest_after`, a student
   could work out which questions were asked lately, though not of whom.
-- A teacher can change the class of a finished test. Only the latest ruling is kept, and any ruling
-  takes the test off the close calls.
+- A teacher can change the class of a finished test, unless a newer test has a class. That holds for a
+  disabled student too. Only the latest ruling is kept, and any ruling takes the test off the close calls.
 - A question is a misfit after at least 20 answers, if its right answers are 3 standard errors and
   half a logit from what its rating predicts. Answers count when their test runs to its end or staff
   end it, even short of a minimum, and still count if it's canceled later. The prediction allows for

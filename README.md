@@ -92,6 +92,11 @@ nothing changes, and `field` names the first one, such as `placements[2]`. The r
 404 `not_found`, 409 `not_waiting`, 409 `minimum_not_met` and 400 `unknown_class`. After `not_waiting`,
 read the suggestions again, since a colleague may have ruled or the student may have finished a retake.
 
+`/tests/:id/placement` places any test that has ended and had every minimum, unless its student has a
+newer test with a class. That gets 409 `newer_test_placed`, after any other refusal, and the `message`
+names the test that gives them their class. Place that one instead. If the old test is a close call,
+it stays one until you cancel it.
+
 Classes of the same name are the same class, under any plan. `/classes` sends them all at once: the
 plan's, lowest first, and then any other that has a student or a suggestion, in byte order.
 
@@ -198,11 +203,13 @@ numbers are those of the rules in NOTES.md.
 11. A test that needs a teacher and has had every minimum is suggested, unless its student is disabled,
     `since` leaves it out, or a newer test has a class or could be given one. Making `/suggestions` and
     `/classes` from those tests, and that `/placements` then takes them, are only tested.
+12. When a test is placed by hand, it has the class that was sent, and no newer test of its student has
+    one. That no other placement gets `newer_test_placed`, and which test that names, are only tested.
 
-**Checked at every write:** that a test begins under the plan in force, and the other named rules in
-src/state.stet, which are proved too. Three things are proved from an empty store and never checked
-as the server runs: that each estimate is its test's own, that every wording is reserved, and that no
-wording comes twice.
+**Checked at every write:** that a test begins under the plan in force, that a test which staff place
+gives its student their class, and the other named rules in src/state.stet, which are proved too.
+Three things are proved from an empty store and never checked as the server runs: that each estimate is
+its test's own, that every wording is reserved, and that no wording comes twice.
 
 **Only tested:**
 - The estimates, which are compared with a separate calculation, and tried on simulated students under

@@ -70,11 +70,20 @@ test "whoever waits is on some page of the close calls, whatever happens before 
     staff = logged_in("head")
     expect close_call_ids(staff, limit, _ => {}) == waiting + [near]
 
-    // A teacher who rules on each page before turning it misses nobody.
+    // A teacher who rules on each page before turning it misses nobody. Only Bo's retake can be
+    // placed, since each of the others has a newer test with a class by the time it's reached.
     ruled = close_call_ids(
       staff,
       limit,
-      ids => for id in ids { expect placed_in(staff, id, "B").status() == 200 },
+      ids => for id in ids {
+        reply = placed_in(staff, id, "B")
+        if id == waiting[1] {
+          expect reply.status() == 200
+        } else {
+          expect reply.text_at("error") == "newer_test_placed"
+          expect staff.post("/tests/{id}/cancellation", "\{}").status() == 200
+        }
+      },
     )
 
     expect ruled == waiting + [near] and close_call_ids(staff, limit, _ => {}) == []
