@@ -362,3 +362,31 @@ test "a bank from an older release has its wordings reserved, and its twins name
 
 // For other files' tests, which can't build a State.
 pub fn empty() -> State { State {} }
+
+// The release at 6d9c4cb added and edited questions like this, so it let a wording in twice.
+pub fn put_as_first_release(edit state: State, id: Str, question: Question) {
+  fingerprint = question.former_fingerprint()
+  if state.is_anothers(fingerprint, id) { return }
+
+  state.wordings.put(fingerprint, id)
+  entry = state.questions.get(id) else BankEntry { question, revision: 0 }
+  state.questions.put(id, BankEntry { ..entry, question, revision: entry.revision + 1 })
+}
+
+// The releases after it started like this, and did nothing else about such a wording.
+pub fn start_as_second_release(edit state: State) {
+  for (id, entry) in state.questions.all().to_list() {
+    fingerprint = entry.question.fingerprint()
+    if not state.wordings.has(fingerprint) { state.wordings.insert(fingerprint, id) }
+  }
+}
+
+// Starts as main does, in a change that has no caller.
+pub fn start_up(edit state: State) -> List<Twin> {
+  before = copy state
+  twins = state.reserve_bank_wordings()
+  var tx = saved_state.fake_tx("", Moment.epoch(), Role.student.rank)
+  saved_state.run_rules(before, state, edit tx)
+  expect tx.broken_rule is none
+  twins
+}
