@@ -1,5 +1,5 @@
 // A bank from an older release may have several copies of one question.
-import ./plan { Level, Name, Plan, Skill }
+import ./plan { Level, Logits, Name, Plan, Skill }
 import ./question { Prompt, Question }
 import ./samples
 import ./state as states { put_as_first_release, start_as_second_release, start_up, State, Twin }
@@ -70,4 +70,143 @@ test "whoever met a copy isn't asked the other, if it was retired before this re
   state.set_retired("b", true)
   expect start_up(edit state) == []
   expect sit(edit state, "ann") is none
+}
+
+type Release = first | second | current
+type Student = ann | bo
+type Pick = Int where 0 <= it < 4
+
+// Wordings that have the same number are one question.
+data Wording { number: Pick, spacing: Pick }
+
+fn Wording.question(self) -> Question {
+  gap = ["", " ", "\u{200b}", "\u{ad} "][@spacing]
+  worded("{@number}{gap}___{gap}here", difficulty: Logits.units(@spacing * 50))
+}
+
+type Step =
+  | add(Wording)
+  | reword(Pick, Wording)
+  | set_retired(Pick, Bool)
+  | move_on(Student)
+  | end_early(Student)
+  | restart
+
+type Steps = List<Step> where it.size <= 20
+
+// A question has had the wording with this number.
+data Version { id: Text, number: u8 }
+
+fn version(id: Str, question: Question) -> Version { Version { id, number: question.prompt[0] } }
+
+// It's lost if this release never had the text that was shown.
+data Sighting { student: Student, version: Version, is_lost: Bool = false }
+
+data School {
+  state: State,
+  release: Release = :first,
+  written: List<Version> = [],
+  seen: List<Sighting> = [],
+}
+
+fn School.write(edit self, id: Str, question: Question) {
+  if @release == :first {
+    put_as_first_release(edit @state, id, question)
+  } else {
+    {
+      if @state.questions.has(id) {
+        @state.edit_question(id, question)
+      } else {
+        @state.add_question(id, question)
+      }
+    } catch e {
+      expect "{e.code}" == "duplicate_question"
+    }
+  }
+
+  if @state.questions.get(id) is some(entry) { @written.push(version(id, entry.question)) }
+}
+
+// Answers the question on screen, or else begins a test. Returns false if there's no test to take.
+fn School.move_on(edit self, student: Student) -> Bool {
+  attempt = match @state.attempts.find(it => it.in_progress, student.name) {
+    some((id, shown)) => @state.answer(id, student.name, shown.current_question()?.id else "", 0)
+    none => @state.attempts.get(begin(edit @state, student.name) else return false)
+      else panic("it has just begun")
+  }
+
+  asked = attempt.current_question() else return true
+  shown = version(asked.id, asked.question)
+  if @release == :current {
+    earlier = @seen.filter(it => it.student == student and not it.is_lost)
+    expect not earlier.any(it => it.version.number == shown.number)
+  }
+
+  @seen.push(Sighting { student, version: shown })
+  true
+}
+
+fn School.take_step(edit self, step: Step) {
+  match step {
+    :add(wording) => @write("q{@state.questions.size()}", wording.question())
+    :reword(pick, wording) => if @state.questions.has("q{pick}") {
+      @write("q{pick}", wording.question())
+    }
+    :set_retired(pick, is_retired) => if @state.questions.has("q{pick}") {
+      @state.set_retired("q{pick}", is_retired)
+    }
+    :move_on(student) => _ = @move_on(student)
+    :end_early(student) => if @state.attempts.find(it => it.in_progress, student.name) is some(it) {
+      _ = @state.end_early(it.0)
+    }
+    :restart => match @release {
+      :first => {}
+      :second => start_as_second_release(edit @state)
+      :current => _ = start_up(edit @state)
+    }
+  }
+}
+
+fn School.run(edit self, release: Release, steps: [Step]) {
+  @release = release
+  @take_step(:restart)
+  for step in steps { @take_step(step) }
+}
+
+// README.md's limit: a wording is gone once it's neither in the bank nor on a student's screen.
+fn School.mark_lost_wordings(edit self) {
+  in_bank = @state.questions.all().to_list().map(((id, entry)) => version(id, entry.question))
+  on_screen = @state.attempts.all().values().filter_map(attempt => {
+    attempt.current_question().map(asked => version(asked.id, asked.question))
+  })
+
+  for edit it in @seen { it.is_lost = not (in_bank + on_screen).has(it.version) }
+}
+
+test "whatever older releases left, nobody meets a question twice or is kept from any other" (
+  bank: [Wording; 4],
+  first: Steps,
+  second: Steps?,
+  current: Steps,
+) {
+  var school = School { state: states.empty() }
+  school.state.set_plan("1", Plan { ..one_question_plan(), max_questions: 2 })
+  school.run(:first, bank.map(wording => Step.add(wording)) + first)
+  if second is some(steps) { school.run(:second, steps) }
+
+  school.mark_lost_wordings()
+  school.run(:current, current)
+
+  // Each student then goes through all that's left for them.
+  ids = school.state.questions.all().keys()
+  for id in ids { school.state.set_retired(id, false) }
+  for student in Student.all {
+    while school.move_on(student) {}
+  }
+
+  for id in ids {
+    numbers = school.written.filter(it => it.id == id).map(it => it.number)
+    has_copy = school.written.any(it => it.id != id and numbers.has(it.number))
+    expect has_copy or school.seen.count(it => it.version.id == id) == Student.all.size
+  }
 }
