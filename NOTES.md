@@ -4,7 +4,7 @@
 None.
 
 ## Rules that must always hold
-1. I never meet the same question twice, even on a retake.
+1. I never meet the same question twice, even on a retake or across an upgrade.
 2. I'm not placed before every skill has had its minimum number of questions.
 3. If my test runs out while my class is uncertain, a teacher decides. The service never guesses.
 4. An answer that I gave is counted once, and is never changed or lost.
@@ -21,15 +21,16 @@ None.
 
 ## Other rules
 - A question counts as met once it's shown. Resuming a test shows the unanswered question again.
-- A wording can't be added again, even after its question is reworded or retired.
-- If a bank from an older release has a wording twice, the log names the extra question at each start.
-  Students can meet both until staff retire it.
+- A wording can't be added again, even after its question is reworded or retired. README.md gives the
+  limit for one that an older release replaced.
 - No two choices, classes or skills may look the same. A difference in case is enough.
 - An edited question is still the same question, and its statistics start afresh.
 - A test keeps the plan that it began under, and the question on screen stays as it was shown.
-- A test doesn't begin unless the student has enough unmet questions for every minimum.
-- A test misses a minimum only if staff end it early, or if they retire questions or move them to
-  another skill during it. It's marked for a teacher, who can only cancel it and ask for a retake.
+- A test doesn't begin unless the student has enough unmet questions for every minimum. Copies of a
+  question count once, and not at all if they're in different skills of the plan.
+- A test misses a minimum only if staff end it early, or if during it they retire questions or move them
+  to another skill, or an upgrade finds copies. It's marked for a teacher, who can only cancel it and
+  ask for a retake.
 - A student may retake the test as often as there are enough questions that they haven't met, and so
   can read nearly the whole bank.
 - A test never expires. Staff can cancel any test, for good, and it then gives no class.

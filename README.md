@@ -113,6 +113,15 @@ and right answers don't matter. The second gets 409 `duplicate_question`, even i
 Any other difference makes a new question, such as ’ for ', another accent, a longer gap (`____` for
 `___`) or one other choice. A student can then meet both.
 
+An older release may have accepted a question twice. The server finds such copies as it starts, and the
+log names each extra one until staff retire it. Whoever has met one is never asked another, even once
+it's retired or reworded, though a question that's already on screen stays there. Once copies have been
+found, an earlier release won't start on the data.
+
+That takes the wording's text, in the bank or on a student's screen. If an older release replaced a
+wording and its text is gone, a copy with other spacing or invisible characters may count as a new
+question, so it can be added, and a student who met the old wording can be asked it.
+
 ## The plan
 
 Difficulties, boundaries and levels are in logits, with two decimal places. The first two run from -6
@@ -168,8 +177,10 @@ numbers are those of the rules in NOTES.md.
 1. A student is never asked a question that they've met, in this test or an earlier one, even under
    another id. Each wording in the bank is reserved for its question, for good. A question is chosen
    only if it isn't retired, and is asked as the bank has it then. A later edit or retirement doesn't
-   take it off the student's screen. Which wordings count as the same is only tested, and so is taking
-   over a bank from an older release.
+   take it off the student's screen. Whatever bank the server starts on, questions that share a
+   wording are then met as one, and whoever had met one has met them all. Which wordings count as the
+   same is only tested, and so are a replaced wording that's still on screen and counting copies once
+   toward a minimum.
 2. Nobody is placed, even by a teacher, before every skill has had its minimum.
 3. The service places a student as soon as the minimums are met and a class's estimated chance has
    reached the plan's confidence, and never otherwise. That estimate is the model's result for the
@@ -208,8 +219,8 @@ numbers are those of the rules in NOTES.md.
 
 **Checked at every write:** that a test begins under the plan in force, that a test which staff place
 gives its student their class, and the other named rules in src/state.stet, which are proved too.
-Three things are proved from an empty store and never checked as the server runs: that each estimate is
-its test's own, that every wording is reserved, and that no wording comes twice.
+Three things are proved and never checked as the server runs: that every wording is reserved, that no
+wording comes twice, and, from an empty store, that each estimate is its test's own.
 
 **Only tested:**
 - The estimates, which are compared with a separate calculation, and tried on simulated students under

@@ -76,26 +76,3 @@ fn State.reserve_wording(edit self, id: Str, question: Question) {
 fn State.is_anothers(self, fingerprint: Str, id: Str) -> Bool {
   @wordings.get(fingerprint) is some(owner) and owner != id
 }
-
-pub data Twin { id: Text, original_id: Text }
-
-// Reserves the wordings that were saved under their former fingerprints alone. Such a bank may
-// already have a wording twice, so this returns the extra copies that are in use.
-pub fn State.reserve_bank_wordings(edit self) -> List<Twin> {
-  // The proof that no wording comes twice needs this, and the bank could be any at all.
-  claim @reserves_every_wording()
-
-  var twins = List<Twin>()
-  for id in @questions.all().keys() {
-    entry = @questions.get(id) else panic("it was just listed")
-    fingerprint = entry.question.fingerprint()
-    match @wordings.get(fingerprint) {
-      none => @wordings.insert(fingerprint, id)
-      some(original_id) => if original_id != id and not entry.is_retired {
-        twins.push(Twin { id, original_id })
-      }
-    }
-  }
-
-  twins
-}

@@ -43,8 +43,8 @@ pub fn State.start_attempt(edit self, id: Str, student: Str, now: Moment) -> Att
   claim if succeeds { result.plan == in_force(@plans) }
 
   plan = @plan()
-  candidates = @candidates_for(student)
-  if not plan.skills.all(skill => candidates.count(it => it.skill == skill.name) >= skill.minimum) {
+  unmet = count_by_skill(plan, @candidates_for(student), @originals)
+  if not plan.skills.all(skill => (unmet.get(skill.name) else 0) >= skill.minimum) {
     fail error.conflict(
       "there aren't enough questions that you haven't met",
       code: "not_enough_questions",
@@ -61,6 +61,22 @@ pub fn State.start_attempt(edit self, id: Str, student: Str, now: Moment) -> Att
   @attempts.insert(id, attempt)
   @record_asking(id, attempt)
   attempt
+}
+
+// Only one of a question's copies can be asked, so they count once. If they're in different skills
+// of the plan, either skill could use the question up, and so neither can count on it.
+fn count_by_skill(
+  plan: Plan,
+  candidates: [Candidate],
+  originals: store.Table<Text, Text>,
+) -> Map<Name, Int> {
+  in_plan = candidates.filter(it => plan.skills.any(skill => skill.name == it.skill))
+  var counts = Map<Name, Int>()
+  for _, copies in in_plan.group_by(it => originals.get(it.id) else it.id) {
+    if copies.all(it => it.skill == copies[0].skill) { counts.increment(copies[0].skill) }
+  }
+
+  counts
 }
 
 pub fn State.answer(edit self, id: Str, student: Str, question_id: Str, choice: Size) -> Attempt {
@@ -155,7 +171,7 @@ pub fn State.cancel(edit self, id: Str, ruling: Ruling) -> Attempt {
 }
 
 fn State.next_question(self, student: Str, plan: Plan, asked: [Name], level: Logits) -> Asked? {
-  claim if result is some(next) { not @met.has((student, next.id)) }
+  claim if result is some(next) { not @met.has((student, @original(next.id))) }
   claim if result is some(next) {
     @questions.row(next.id) is some(stored)
       and not stored.is_retired
@@ -174,7 +190,7 @@ fn State.candidates_for(self, student: Str) -> List<Candidate> {
   // `read` looks at a row where it is, and a walk would copy every question's text. privacy.stet's
   // proofs can follow a `map` here, but not a `filter_map`.
   present(@questions.all().keys().map(id => {
-    if @met.has((student, id)) { return none }
+    if @met.has((student, @original(id))) { return none }
     try @questions.read(id, entry => entry.as_candidate(id, uses.get(id) else 0))
   }))
 }
@@ -196,7 +212,7 @@ fn BankEntry.as_candidate(self, id: Str, recent_uses: Size) -> Candidate? {
 // A question counts as met once it's shown, whether or not it's ever answered.
 fn State.record_asking(edit self, id: Str, attempt: Attempt) {
   :asking(asked) = attempt.status else return
-  @met.insert((attempt.student, asked.id), id)
+  @met.insert((attempt.student, @original(asked.id)), id)
 
   @asked_count += 1
   @recently_asked.put(@asked_count, asked.id)

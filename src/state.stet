@@ -1,5 +1,5 @@
 // The stored data, and the rules that every change to it has to follow.
-part bank, privacy, sittings
+part bank, copies, privacy, sittings
 
 import error
 import server/saved_state { Tx }
@@ -17,11 +17,12 @@ import ./student_replies as replies { NewAnswer, StudentView }
 pub type State {
   plans: store.Table<Text, Plan> = store.Table(),  // by id, so the last one is in force
   pub readonly questions: store.Table<Text, BankEntry> = store.Table(),
-  wordings: store.Table<Text, Text> = store.Table(),  // a question's id, by fingerprint
-  tallies: store.Table<Text, Tally> = store.Table(),  // by question, for its latest revision
+  wordings: store.Table<Text, Text> = store.Table(),   // a question's id, by fingerprint
+  originals: store.Table<Text, Text> = store.Table(),  // a question's id, by the id of its copy
+  tallies: store.Table<Text, Tally> = store.Table(),   // by question, for its latest revision
   intake: Intake = Intake {},
   pub readonly attempts: store.Table<Text, Attempt, store.InMemory, AttemptIndexes> = store.Table(),
-  // the attempt's id, by student and question
+  // the attempt's id, by student and the question's `original`
   met: store.Table<(Text, Text), Text> = store.Table(),
   recently_asked: store.Table<Int, Text> = store.Table(),  // a question's id, by `asked_count`
   asked_count: Int = 0,
@@ -40,6 +41,7 @@ pub State is saved_state.Stored {
       plans,
       questions,
       wordings,
+      originals,
       tallies: _,
       intake: _,
       attempts,
@@ -62,10 +64,15 @@ pub State is saved_state.Stored {
     kept_wordings_stay = tx.keeps_rule("a wording never passes to another question", wordings_stay)
     proved require kept_wordings_stay
 
+    // The server's start has no caller, and `reserve_bank_wordings` claims that it forgets nothing.
+    copies_stay = originals.all_changes(before.originals, (_, _, _) => tx.user_id == "")
+    kept_copies_stay = tx.keeps_rule("no user changes which questions are copies", copies_stay)
+    proved require kept_copies_stay
+
     only_new_questions = attempts.all_changes(before.attempts, (id, was, now) => {
       attempt = now else return true
       asked = newly_shown(was, attempt) else return true
-      key = (attempt.student, asked.id)
+      key = (attempt.student, after.original(asked.id))
       not before.met.has(key) and met.get(key) == id
     })
 
@@ -200,17 +207,24 @@ spec fn State.has_own_estimates(self) -> Bool {
   }
 }
 
-// A wording has one owner, so no two questions in the bank can share it.
+// A wording has one owner, so any questions in the bank that share it are met as one.
 spec fn State.reserves_every_wording(self) -> Bool {
-  every id: Text {
-    if @questions.row(id) is some(entry) and entry.question.fingerprint() returns wording {
-      @wordings.row(wording) == id
-    }
+  every id: Text { @reserves_wording_of(id) }
+}
+
+spec fn State.reserves_wording_of(self, id: Text) -> Bool {
+  if @questions.row(id) is some(entry) and entry.question.fingerprint() returns wording {
+    @is_reserved_for(wording, id)
   }
 }
 
+spec fn State.is_reserved_for(self, wording: Text, id: Text) -> Bool {
+  @wordings.row(wording) is some(owner) and @original(owner) == @original(id)
+}
+
 // Whatever its id, the wording that a change shows is new to the student, and then counts as met.
-// It stays so, since rows of `wordings` and `met` never change.
+// It stays so, since rows of `wordings` and `met` never change, and nor do those of `originals`
+// once the server has started.
 spec fn shows_only_new_wordings(before: State, after: State) -> Bool {
   every id: Text {
     if after.attempts.row(id) is some(attempt)
@@ -223,7 +237,7 @@ spec fn shows_only_new_wordings(before: State, after: State) -> Bool {
 }
 
 spec fn State.has_met_wording(self, student: Text, wording: Text) -> Bool {
-  @wordings.row(wording) is some(owner) and @met.row((student, owner)) is not none
+  @wordings.row(wording) is some(owner) and @met.row((student, @original(owner))) is not none
 }
 
 pub proof fn new_state_is_sound() {

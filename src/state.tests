@@ -48,6 +48,14 @@ test "a wording never passes to another question" {
   expect not is_allowed(rule, before, "tom", :admin, state => state.wordings.put(wording, "other"))
 }
 
+test "no user changes which questions are copies" {
+  rule = "no user changes which questions are copies"
+  var before = stocked()
+  before.originals.insert("q1", "q")
+  expect not is_allowed(rule, before, "tom", :admin, state => state.originals.remove("q1"))
+  expect not is_allowed(rule, before, "tom", :admin, state => state.originals.put("q2", "q"))
+}
+
 fn State.attempt(self, id: Str) -> Attempt { @attempts.get(id) else panic("the test made it") }
 
 fn State.asked(self, id: Str) -> Asked {
@@ -89,6 +97,16 @@ test "a student is shown only a question that they haven't met" {
   )
   expect is_allowed(rule, before, "ann", :student, state => {
     state.follow_with(fresh)
+    state.met.insert(("ann", "q0"), "t")
+  })
+}
+
+test "a student isn't shown a copy of a question that they've met" {
+  rule = "a student is shown only a question that they haven't met"
+  var before = under_way()
+  before.originals.insert("q0", before.asked("t").id)
+  expect not is_allowed(rule, before, "ann", :student, state => {
+    state.follow_with(before.from_bank("q0"))
     state.met.insert(("ann", "q0"), "t")
   })
 }

@@ -1,4 +1,5 @@
 // A bank from an older release may have several copies of one question.
+import error
 import ./plan { Level, Logits, Name, Plan, Skill }
 import ./question { Prompt, Question }
 import ./samples
@@ -70,6 +71,57 @@ test "whoever met a copy isn't asked the other, if it was retired before this re
   state.set_retired("b", true)
   expect start_up(edit state) == []
   expect sit(edit state, "ann") is none
+}
+
+test "copies stay one question when staff reword one of them" {
+  var state = with_copies()
+  expect sit(edit state, "ann") == ["b"]
+  _ = start_up(edit state)
+  state.edit_question(each("a", "b"), worded("Better words"))
+  _ = start_up(edit state)
+  expect sit(edit state, "ann") is none
+}
+
+test "a replaced wording that's still on screen counts as met, and can't be added again" {
+  var state = with_copies()
+  id = begin(edit state, "ann") else panic("she has met nothing")
+  put_as_first_release(edit state, "b", worded("He ___ there."))
+  _ = begin(edit state, "bo")
+  put_as_first_release(edit state, "b", worded("Better words"))
+
+  _ = start_up(edit state)
+  _ = state.answer(id, "ann", "b", 1)
+  expect sit(edit state, "ann") is none
+  expect state.add_question("c", worded("He ___ there .")) fails error.Error { status: 409, .. }
+}
+
+test "a test doesn't begin if it would take two copies to reach the minimums" {
+  var state = with_copies()
+  _ = start_up(edit state)
+  skills = [Skill { name: "grammar", minimum: 2 }]
+  state.set_plan("2", Plan { ..samples.plan(), skills })
+  expect sit(edit state, "ann") is none
+
+  state.add_question("c", worded("Another"))
+  expect sit(edit state, "ann")?.size == 2
+}
+
+test "a test doesn't begin if one skill could use up a question that another needs" {
+  var state = states.empty()
+  skills = [Skill { name: "reading", minimum: 1 }, Skill { name: "grammar", minimum: 1 }]
+  state.set_plan("1", Plan { ..samples.plan(), skills })
+  put_as_first_release(edit state, "a", worded("She ___ here."))
+  put_as_first_release(edit state, "b", worded("She ___ here .", skill: "reading"))
+  put_as_first_release(edit state, "c", worded("Another", 3, skill: "reading"))
+  _ = start_up(edit state)
+  expect sit(edit state, "ann") is none
+
+  // It's enough to retire the copy, or to have its skill out of the plan.
+  state.set_retired("b", true)
+  expect sit(edit state, "ann") == ["c", "a"]
+  state.set_retired("b", false)
+  state.set_plan("2", one_question_plan())
+  expect sit(edit state, "bo") == ["a"]
 }
 
 type Release = first | second | current
