@@ -2,16 +2,15 @@
 import json
 import server/scenarios { Reply, TestClient }
 import ./plan { Name, Plan, Skill }
-import ./question { Choice, Question }
+import ./question { Choice, Prompt, Question }
 import ./samples
 import ./scenes { school, upload, with_server }
+import ./staff_steps { refusal }
 
 with scenarios
 
-const original = "un café"
-
 // Offers `other` beside the original, as choices, corrected choices, classes and skills.
-fn offer_everywhere(staff: TestClient, other: Str) -> List<Reply> {
+fn offer_everywhere(staff: TestClient, other: Str, original: Str = "un café") -> List<Reply> {
   texts: List<Text> = [original, "thé", other]
   sample = samples.question("grammar", 0)
   id = upload(staff, [sample]).text_at("ids.0")
@@ -36,10 +35,62 @@ test "no two choices, classes or skills look the same" {
   })
 }
 
-// In Persian, the non-joiner U+200C changes the shape of the letters beside it.
 test "any difference that can be seen is enough, since a question may be about just that" {
-  other = each("Un café", "un cafe", "uncafé", "un café.", "un ca\u{200c}fé")
+  other = each("Un café", "un cafe", "uncafé", "un café.")
   with_server(() => {
     expect offer_everywhere(school(), other).map(reply => reply.status()) == [201, 200, 200, 200]
+  })
+}
+
+test "a joiner that can't be seen makes no difference" {
+  (original, other) = each(
+    ("lives", "lives\u{200d}"),
+    ("lives", "lives\u{200c}"),
+    ("café", "café\u{200d}"),
+    ("un café", "un ca\u{200c}fé"),
+    ("A1", "A1\u{200c}"),
+  )
+
+  with_server(() => {
+    replies = offer_everywhere(school(), other, original)
+    expect replies.map(reply => refusal(reply)) == List.filled(4, Text("400 look_alike"))
+  })
+}
+
+test "a joiner that reshapes letters or makes an emoji is a difference, and so is another script" {
+  (original, other) = each(
+    ("میخواهم", "می\u{200c}خواهم"),
+    ("क्ष", "क्\u{200d}ष"),
+    ("👩💻", "👩\u{200d}💻"),
+    ("cop", "\u{441}\u{43e}\u{440}"),
+  )
+
+  with_server(() => {
+    replies = offer_everywhere(school(), other, original)
+    expect replies.map(reply => reply.status()) == [201, 200, 200, 200]
+  })
+}
+
+test "no choice, class or skill has a control character" {
+  (original, other) = each(("lives", "lives\u{1}"), ("lives", "lives\u{7f}"), ("A1", "A1\u{1}"))
+  with_server(() => {
+    replies = offer_everywhere(school(), other, original)
+    expect replies.map(reply => refusal(reply)) == List.filled(4, Text("400 control_character"))
+  })
+}
+
+test "a question's prompt and skill have no control character, apart from white space" {
+  with_server(() => {
+    head = school()
+    sample = Question { ..samples.question("grammar", 0), prompt: "She\n\t___ here." }
+    added = upload(head, [sample])
+    expect added.status() == 201
+
+    prompt: Prompt = "She ___ there.\u{7f}"
+    for question in [Question { ..sample, prompt }, Question { ..sample, skill: "grammar\u{1}" }] {
+      expect refusal(upload(head, [question])) == "400 control_character"
+      corrected = head.put("/questions/{added.text_at("ids.0")}", json.encode(question))
+      expect refusal(corrected) == "400 control_character"
+    }
   })
 }

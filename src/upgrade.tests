@@ -1,5 +1,6 @@
-// A bank from an older release may have several copies of one question.
+// A bank from an older release may have what's now refused, such as several copies of one question.
 import error
+import json
 import ./plan { Level, Logits, Name, Plan, Skill }
 import ./question { Prompt, Question }
 import ./samples
@@ -122,6 +123,20 @@ test "a test doesn't begin if one skill could use up a question that another nee
   state.set_retired("b", false)
   state.set_plan("2", one_question_plan())
   expect sit(edit state, "bo") == ["a"]
+}
+
+test "a question that was saved with a control character still works, and can be corrected" {
+  var state = states.empty()
+  state.set_plan("1", one_question_plan())
+  saved = Question { ..worded("She ___ here."), choices: ["lives", "lives\u{1}"] }
+  put_as_first_release(edit state, "a", json.decode<Question>(json.encode(saved)))
+  _ = start_up(edit state)
+  expect state.questions.get("a")?.question == saved and sit(edit state, "ann") == ["a"]
+
+  state.set_retired("a", true)
+  expect sit(edit state, "bo") is none
+  expect state.edit_question("a", saved) fails error.Error { status: 400, .. }
+  expect state.edit_question("a", Question { ..saved, choices: ["lives", "live"] }) succeeds
 }
 
 type Release = first | second | current
