@@ -6,6 +6,7 @@ import ./question { Choice, Prompt, Question }
 import ./samples
 import ./scenes { school, upload, with_server }
 import ./staff_steps { refusal }
+import ./state as states
 
 with scenarios
 
@@ -93,4 +94,62 @@ test "a question's prompt and skill have no control character, apart from white 
       expect refusal(corrected) == "400 control_character"
     }
   })
+}
+
+// Returns the code that the pair is refused with, as choices and as classes, or "" if it's taken.
+fn verdict_on(first: Str, second: Str) -> Text {
+  var state = states.empty()
+  state.set_plan("1", samples.plan())
+  question = Question { ..samples.question("grammar", 0), choices: [Choice(first), Choice(second)] }
+  plan = Plan { ..samples.plan(), classes: [Name(first), Name(second)], boundaries: [0] }
+
+  var as_choices = "", as_classes = ""
+  state.add_question("q", question) catch e { as_choices = "{e.code}" }
+  state.set_plan("2", plan) catch e { as_classes = "{e.code}" }
+  expect as_choices == as_classes
+  as_choices
+}
+
+fn every_char() -> List<Char> {
+  List.filled_by(0x110000, i => Char.of(u32(i))).filter_map(c => c)
+}
+
+test "no unseen character makes a difference, anywhere in a text that it can't reshape" {
+  text =
+    each("un cafe\u{301}", "Ἀθῆναι", "мой", "学生です", "한국어", "שָׁלוֹם", "ไทย", "1+½", "(👩🏽) ❤")
+  unseen = every_char().filter(c => {
+    (unicode.is_default_ignorable(c) and unicode.category(c) != :unassigned)
+      or (unicode.category(c) == :control and not c.is_space())
+  })
+
+  for c in unseen {
+    code = if unicode.category(c) == :control { "control_character" } else { "look_alike" }
+    for at in unicode.char_indices(text).map(it => it.0) + [text.size] {
+      expect verdict_on(text, "{text[..at]}{c}{text[at..]}") == code
+    }
+  }
+}
+
+test "a joiner counts beside the letters and marks that it reshapes, and not merely near them" {
+  joiner = each("\u{200c}", "\u{200d}")
+
+  // Arabic, Arabic with a vowel, Syriac, Mongolian, Bengali, Tamil, Malayalam, Sinhala and Khmer.
+  letter = each("ه", "هِ", "ܒ", "ᠨ", "ত্", "க்", "ന്", "ක්", "ប")
+  for (before, after) in [(letter, ""), ("", letter), (letter, letter)] {
+    joined = "{before}{joiner}{after}"
+    expect verdict_on("{before}{after}", joined) == ""
+    expect verdict_on(joined, "{before}{joiner}{joiner}{after}") == "look_alike"
+  }
+
+  for gap in [" ", "؟", "٣", "a"] {
+    expect verdict_on("{letter}{gap}", "{letter}{gap}{joiner}") == "look_alike"
+    expect verdict_on("{gap}{letter}", "{joiner}{gap}{letter}") == "look_alike"
+  }
+}
+
+test "only U+200D joins emoji, and it does so after a skin tone or a variation selector too" {
+  (first, second) = each(("👩", "💻"), ("👩🏽", "💻"), ("❤\u{fe0f}", "🔥"))
+  expect verdict_on(first + second, "{first}\u{200d}{second}") == ""
+  expect verdict_on(first + second, "{first}\u{200c}{second}") == "look_alike"
+  expect verdict_on("{first} {second}", "{first} \u{200d}{second}") == "look_alike"
 }
