@@ -23,7 +23,8 @@ None.
 - A question counts as met once it's shown. Resuming a test shows the unanswered question again.
 - A wording can't be added again, even after its question is reworded or retired. README.md gives the
   limit for one that an older release replaced.
-- No two choices, classes or skills may look the same. A difference in case is enough.
+- A question or plan that was saved with a control character can't be sent again, even unchanged, until
+  that's taken out. Nor can a question be added to a skill whose name has one.
 - An edited question is still the same question, and its statistics start afresh.
 - A test keeps the plan that it began under, and the question on screen stays as it was shown.
 - A test doesn't begin unless the student has enough unmet questions for every minimum. Copies of a

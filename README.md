@@ -122,6 +122,21 @@ That takes the wording's text, in the bank or on a student's screen. If an older
 wording and its text is gone, a copy with other spacing or invisible characters may count as a new
 question, so it can be added, and a student who met the old wording can be asked it.
 
+### When two choices look the same
+
+No two of a question's choices may look the same, and nor may two classes or two skills. They get 400
+`look_alike` if they differ only in invisible characters, in how an accented letter was typed, or in the
+white space around and between their words. A difference in case is enough.
+
+The joiners U+200C and U+200D make a difference only beside a letter or mark of a script that they
+reshape, or as U+200D between two emoji, and doubling one makes none. Those scripts are Arabic, Syriac,
+N'Ko, Mandaic, Adlam, Hanifi Rohingya, Mongolian, Devanagari, Bengali, Gurmukhi, Gujarati, Odia, Tamil,
+Telugu, Kannada, Malayalam, Sinhala, Myanmar, Khmer, Balinese and Javanese. There a joiner always
+counts, even if a font shows nothing of it.
+
+A control character other than white space, in a prompt, choice, class or skill, gets 400
+`control_character`. Questions and plans that are already saved work as they are.
+
 ## The plan
 
 Difficulties, boundaries and levels are in logits, with two decimal places. The first two run from -6
@@ -232,7 +247,7 @@ wording comes twice, and, from an empty store, that each estimate is its test's 
   These and the class lists are compared with a plain model, on generated histories.
 - Which questions are misfits. That's tried on simulated intakes of weak, middling and strong students.
 - That an ended test's answers count in the statistics once, and the dropped question not at all.
-- That choices, classes and skills which look the same are refused.
+- That choices, classes and skills which look the same are refused, and so are control characters.
 - That the whole server keeps the secrets of rules 5 and 6, even in the length and order of a student's
   list. It's run with and without a secret, and students have to be sent the same bytes by every route.
 - Which roles count as staff, and the rules about accounts.

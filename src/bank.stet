@@ -12,6 +12,7 @@ pub fn State.add_question(edit self, id: Str, take question: Question) {
     fail error.conflict("the bank holds {max_bank_size} questions at most", code: "bank_full")
   }
 
+  spelling.check_no_controls(question.texts(), "question")
   @check_skill(question.skill)
   spelling.check_distinct(question.choices, "choices")
   @reserve_wording(id, question)
@@ -21,6 +22,7 @@ pub fn State.add_question(edit self, id: Str, take question: Question) {
 // An edited question keeps its id, so those who met it before the edit don't meet it again.
 pub fn State.edit_question(edit self, id: Str, take question: Question) {
   entry = error.found(@questions.get(id))
+  spelling.check_no_controls(question.texts(), "question")
   if question == entry.question { return }
   if question.skill != entry.question.skill { @check_skill(question.skill) }
 

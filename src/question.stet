@@ -27,6 +27,11 @@ pub fn Question.rating(self) -> Rating {
   Rating { difficulty: @difficulty, choice_count: @choices.size }
 }
 
+// All that a student reads of it.
+pub fn Question.texts(self) -> List<Text> {
+  [Text(@skill), Text(@prompt)] + @choices.map(choice => Text(choice))
+}
+
 // Two questions have the same fingerprint if a student would take them for the same one: they
 // differ only in case, in spacing, in invisible characters or in the order of their choices.
 pub fn Question.fingerprint(self) -> Text { @digest(bare_letters) }

@@ -264,7 +264,9 @@ pub fn State.plan(self) -> Plan {
 }
 
 pub fn State.set_plan(edit self, id: Str, take plan: Plan) {
-  spelling.check_distinct(plan.skills.map(skill => skill.name), "skills")
+  skills = plan.skills.map(skill => skill.name)
+  spelling.check_no_controls(skills + plan.classes, "plan")
+  spelling.check_distinct(skills, "skills")
   spelling.check_distinct(plan.classes, "classes")
   @plans.insert(id, plan)
 }
