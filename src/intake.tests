@@ -3,7 +3,8 @@
 import random
 import ./attempt { Attempt }
 import ./fit { Verdict }
-import ./plan { Level, Plan }
+import ./plan { Level, Logits, Plan, Skill }
+import ./question { Question }
 import ./samples
 import ./state { State }
 
@@ -33,11 +34,13 @@ fn run_intake(
   plan: Plan = three_classes(),
   levels: Levels = Levels { low: -4.0, high: 4.0 },
   do_some_leave: Bool = false,
+  bank: List<Question> = samples.bank(100),
+  seed: u64 = 1,
 ) -> List<Student> {
   state.set_plan("plan", plan)
-  for number, question in samples.bank(100) { state.add_question("q{number}", question) }
+  for number, question in bank { state.add_question("q{number}", question) }
 
-  var rng = random.new(1), students = List<Student>()
+  var rng = random.new(seed), students = List<Student>()
   for number in 0..size {
     (id, level) = ("s{number}", levels.low + rng.float() * (levels.high - levels.low))
     var attempt = state.start_attempt(id, id, Moment.epoch())
@@ -110,6 +113,46 @@ test "a wrong rating is still flagged among beginners" {
   _ = run_intake(edit school, 600, errors, levels: Levels { low: -6.0, high: -1.0 })
   expect misfits(school).has(("q40", :harder_than_rated))
   expect misfits(school).has(("q71", :easier_than_rated))
+}
+
+// Grammar is rated from -5 to 5, and reading from -4 to -3. The last question is the one rated -3.
+fn bank_with_easy_skill() -> List<Question> {
+  List.filled_by(100, i => samples.question("grammar", Logits.units(i * 1_000 / 99 - 500), i))
+    + List.filled_by(100, i => samples.question("reading", Logits.units(i * 100 / 99 - 400), i))
+}
+
+// Returns the school, after 150 strong students have taken its test.
+fn after_strong_intake(bank: List<Question>, seed: u64) -> State {
+  skills = [Skill { name: "grammar", minimum: 3 }, Skill { name: "reading", minimum: 3 }]
+  plan = Plan { ..three_classes(), skills }
+  var school = state.empty()
+  _ = run_intake(
+    edit school,
+    150,
+    Map(),
+    plan,
+    Levels { low: 1.0, high: 4.0 },
+    bank: bank,
+    seed: seed,
+  )
+  school
+}
+
+test "strong students' slips don't get easy questions flagged" {
+  set_time_limit(10m)
+  var flagged = 0
+  for seed in 0..40 {
+    flagged += misfits(after_strong_intake(bank_with_easy_skill(), u64(seed))).size
+  }
+
+  expect flagged <= 16
+}
+
+test "an easy question with the wrong answer is still flagged among strong students" {
+  set_time_limit(120s)
+  var bank = bank_with_easy_skill()
+  bank[199].answer = 2
+  expect misfits(after_strong_intake(bank, each(1, 2, 3))).has(("q199", :harder_than_rated))
 }
 
 // How far each question's right answers are from those expected, in standard errors and squared,
