@@ -32,3 +32,52 @@ test "the suggested difficulty is the one at which students would have done as t
   expect tallied(10_000, 0).suggested_difficulty(rating) == 6
   expect tallied(10_000, 10_000).suggested_difficulty(rating) == -6
 }
+
+// The exact chance that a sound question is flagged, if its students have these chances of a right
+// answer. It adds up every count of right answers that they could give.
+fn chance_of_false_flag(chances: [F64]) -> F64 {
+  var tally = Tally {}, by_right: List<F64> = [1.0]
+  for chance in chances {
+    tally.add(false, chance)
+    (missed, hit) = (by_right + [0.0], [0.0] + by_right)
+    by_right =
+      List.filled_by(hit.size, right => missed[right] * (1.0 - chance) + hit[right] * chance)
+  }
+
+  var total = 0.0
+  for right, chance in by_right {
+    if (Tally { ..tally, right }).verdict(rating).is_misfit() { total += chance }
+  }
+
+  total
+}
+
+// How far students are above a question, in tenths of a logit. A level is at most 10.
+type Lead = Int where -160 <= it <= 160
+
+fn chance_with(lead: Lead) -> F64 {
+  rating.right_chance(F64(rating.difficulty) + F64(lead) / 10.0)
+}
+
+test "luck flags at most one sound question in 400, however easy or hard it is" {
+  answered = each(20, 21, 30, 43, 100, 300)
+  for lead in -160..=160 by 2 {
+    expect chance_of_false_flag(List.filled(answered, chance_with(lead))) <= 1.0 / 400.0
+  }
+}
+
+data Group { lead: Lead, size: GroupSize }
+type GroupSize = Int where 7 <= it <= 100
+
+test "luck flags at most one sound question in 400, whoever answers it" (groups: [Group; 3]) {
+  chances = groups.flat_map(group => List.filled(group.size, chance_with(group.lead)))
+  expect chance_of_false_flag(chances) <= 1.0 / 400.0
+}
+
+test "a question that students only guess at is flagged at 20 answers, if it's rated as easy" {
+  for lead in 20..=160 {
+    for right in 0..=10 {
+      expect tallied(20, right, chance_with(lead)).verdict(rating) == :harder_than_rated
+    }
+  }
+}
