@@ -48,10 +48,10 @@ None.
 - A teacher can change the class of a finished test, unless a newer test has a class. That holds for a
   disabled student too. Only the latest ruling is kept, and any ruling takes the test off the close calls.
 - A question is a misfit after at least 20 answers, if its right answers are 3 standard errors and
-  half a logit from what its rating predicts. Answers count when their test runs to its end or staff
-  end it, even short of a minimum, and still count if it's canceled later. The prediction allows for
-  the levels of the school's recent students, which never affect a placement. A test with no answers
-  doesn't count toward those levels.
+  half a logit from what its rating predicts, and luck would take them that far that way at most once
+  in 800. Answers count when their test runs to its end or staff end it, even short of a minimum, and
+  still count if it's canceled later. The prediction allows for the levels of the school's recent
+  students, which never affect a placement. A test with no answers doesn't count toward those levels.
 - A suggested difficulty is rough. If students do no better than guessing, it can be far too high.
 - Staff can't take the test, and manage only the accounts of lower roles.
 - Staff make the accounts. So any teacher can reset a student's password, sign in with it and answer

@@ -169,7 +169,8 @@ So with six classes and the defaults, teachers place most students. `confidence_
 model's own belief, and the share of right placements can fall a little short of it. At 90, nobody was
 placed more than one class off.
 
-Luck alone makes about one sound question in 400 a misfit, so read a question before you change it.
+Luck alone makes up to one sound question in 400 a misfit, however easy it is, so read a question before
+you change it.
 
 The bank holds up to 10,000 questions, each with 2 to 10 choices, and one request adds up to 1,000 of
 them or 2 MB. With a full bank of the longest ones, an answer takes 12 to 30 ms, depending on the
@@ -246,6 +247,7 @@ wording comes twice, and, from an empty store, that each estimate is its test's 
 - Which class is suggested, which entry of a list is refused and why, and the counts in `/classes`.
   These and the class lists are compared with a plain model, on generated histories.
 - Which questions are misfits. That's tried on simulated intakes of weak, middling and strong students.
+  The one in 400 is also added up exactly, for students whose chances are as the model predicts.
 - That an ended test's answers count in the statistics once, and the dropped question not at all.
 - That choices, classes and skills which look the same are refused, and so are control characters.
 - That the whole server keeps the secrets of rules 5 and 6, even in the length and order of a student's

@@ -29,13 +29,43 @@ const min_answers = 20
 const min_standard_errors = 3.0
 const min_shift = 0.5
 
+// Standard errors understate luck when few wrong answers are expected. So the gap's own chance has
+// to be this small too, which is one in 400 for the two directions together.
+const max_tail_chance = 1.0 / 800.0
+
 pub fn Tally.verdict(self, rating: Rating) -> Verdict {
   if @answered < min_answers { return :too_few_answers }
 
   surplus = F64(@right) - @expected_right
-  is_beyond_luck = surplus.abs() >= min_standard_errors * @variance.sqrt()
+  is_beyond_luck =
+    surplus.abs() >= min_standard_errors * @variance.sqrt() and @tail_chance() <= max_tail_chance
   if not is_beyond_luck or @shift(rating).abs() < min_shift { return :as_rated }
   if surplus > 0.0 { :easier_than_rated } else { :harder_than_rated }
+}
+
+// The chance that a sound question strays at least this far in this direction. It gives every
+// student the average chance of a right answer. Unequal chances would only make a large gap rarer.
+fn Tally.tail_chance(self) -> F64 {
+  average = @expected_right / F64(@answered)
+  if F64(@right) > @expected_right {
+    chance_of_at_least(@right, @answered, average)
+  } else {
+    chance_of_at_least(@answered - @right, @answered, 1.0 - average)
+  }
+}
+
+// The binomial distribution's upper tail. `least` has to be above the mean, so that the first term
+// is the largest, and the sum is too small to matter if that underflows.
+fn chance_of_at_least(least: Int, tries: Int, chance: F64) -> F64 {
+  (k, n) = (F64(least), F64(tries))
+  ln_ways = (n + 1.0).ln_gamma() - (k + 1.0).ln_gamma() - (n - k + 1.0).ln_gamma()
+  var term = (ln_ways + k * chance.ln() + (n - k) * (1.0 - chance).ln()).exp(), total = 0.0
+  for count in least..=tries {
+    total += term
+    term *= F64(tries - count) / F64(count + 1) * chance / (1.0 - chance)
+  }
+
+  total
 }
 
 // A rough figure, which is kept on the scale so that staff can use it as it is.

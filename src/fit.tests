@@ -81,3 +81,14 @@ test "a question that students only guess at is flagged at 20 answers, if it's r
     }
   }
 }
+
+test "the chance of a gap is the binomial distribution's, however many answers there are" {
+  (least, tries, chance, exact) = each(
+    (1, 21, 0.005, 0.099912572),
+    (20, 20, 0.5, 9.5367432e-7),
+    (35, 40, 0.625, 0.00044783204),
+    (6_400, 10_000, 0.625, 0.00098180501),
+  )
+
+  expect (chance_of_at_least(least, tries, chance) / exact - 1.0).abs() < 1e-6
+}

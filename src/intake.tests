@@ -98,7 +98,7 @@ test "the questions whose ratings are wrong are flagged, and no others" {
   expect misfits(school) == [("q121", :easier_than_rated), ("q70", :harder_than_rated)]
 }
 
-// Luck alone flags about one question in 400.
+// Luck alone flags up to one question in 400.
 test "sound questions aren't flagged just because the newcomers are beginners" {
   set_time_limit(120s)
   var school = state.empty()
