@@ -110,8 +110,8 @@ characters, how an accented letter was typed, or the order of the choices. Their
 and right answers don't matter. The second gets 409 `duplicate_question`, even if it differs only as
 "a lot" does from "alot".
 
-Any other difference makes a new question, such as ’ for ', another accent, a longer gap (`____` for
-`___`) or one other choice. A student can then meet both.
+Apart from the known limits below, any other difference makes a new question, such as ’ for ', another
+accent, a longer gap (`____` for `___`) or one other choice. A student can then meet both.
 
 An older release may have accepted a question twice. The server finds such copies as it starts, and the
 log names each extra one until staff retire it. Whoever has met one is never asked another, even once
@@ -181,6 +181,16 @@ Placing 1,000 students takes under 0.2 s if their tests have 40 answers. With 20
 longest names it takes about 0.6 s, of the 1 s that a write may use. Ending the longest test takes
 about 3 ms, and while such tests wait for a class, every 200 add about 7 ms to `/suggestions` and
 `/classes`.
+
+## Known limits
+
+- Letters of different scripts that look alike, as in "cop" and the Cyrillic "сор", count as different.
+- Questions that differ only by ı and i, or ß and ss, count as one, and so do the flags of England,
+  Scotland and Wales, as choices too.
+- Ending many tests after a few answers can make sound questions misfits, and canceling them instead
+  doesn't.
+- A leaked question, or one that's unrelated to level, can stay `as_rated`.
+- Renaming a skill doesn't rename its questions, so no test begins until they're moved to the new name.
 
 ## What's proved and what's tested
 
