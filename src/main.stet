@@ -50,6 +50,9 @@ fn reserve_wordings() {
 
 // HOSTS lists the names that the server answers to, and DATA is the folder for its data.
 fn main() {
+  // No question is asked before the copies in an older bank have been found.
+  claim before http.serve { reserve_wordings returned _ }
+
   system.private_file_modes()  // so that this machine's other users can't read what it saves
   host = settings.host("HOST") else "127.0.0.1"
   port = settings.port("PORT") else 8080
