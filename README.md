@@ -204,9 +204,9 @@ numbers are those of the rules in NOTES.md.
    another id. Each wording in the bank is reserved for its question, for good. A question is chosen
    only if it isn't retired, and is asked as the bank has it then. A later edit or retirement doesn't
    take it off the student's screen. Whatever bank the server starts on, questions that share a
-   wording are then met as one, and whoever had met one has met them all. Which wordings count as the
-   same is only tested, and so are a replaced wording that's still on screen and counting copies once
-   toward a minimum.
+   wording are then met as one, and whoever had met one has met them all. That can't cover a wording
+   whose text is gone. Which wordings count as the same is only tested, and so are a replaced wording
+   that's still on screen, that no other questions are joined, and counting copies toward a minimum.
 2. Nobody is placed, even by a teacher, before every skill has had its minimum.
 3. The service places a student as soon as the minimums are met and a class's estimated chance has
    reached the plan's confidence, and never otherwise. That estimate is the model's result for the
