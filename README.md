@@ -215,7 +215,8 @@ numbers are those of the rules in NOTES.md.
    among the close calls until staff place or cancel it.
 4. An answer is taken only for the current question, is marked and rated by the version that was
    shown, and is never changed or removed. A test moves on only by one such answer, or when staff end,
-   place or cancel it.
+   place or cancel it. Staff can end any test in progress, and no other. It then needs a teacher, and its
+   estimate is as it was. No test gains or loses an answer or a class by that.
 5. Only its student's account answers a test, though staff can reset that account's password. A
    student's list has only their own tests. When they read, begin, resume or answer one, the reply or
    refusal doesn't depend on anyone else's tests, on the school's statistics, or on a ruling's note,
@@ -233,15 +234,12 @@ numbers are those of the rules in NOTES.md.
 8. The test that gives a student their class is their newest that has one, and no student has two such
    tests. Finding the disabled accounts, making the class lists from those tests, and a suggestion's
    `current_class` are only tested.
-9. Staff can end any test in progress, and no other. It then needs a teacher, and its estimate is as it
-   was. No test gains or loses an answer by that.
-10. An ending gives no test a class, and takes none away. A test that was ended short of a minimum is
-    never suggested.
-11. A test that needs a teacher and has had every minimum is suggested, unless its student is disabled,
-    `since` leaves it out, or a newer test has a class or could be given one. Making `/suggestions` and
-    `/classes` from those tests, and that `/placements` then takes them, are only tested.
-12. When a test is placed by hand, it has the class that was sent, and no newer test of its student has
-    one. That no other placement gets `newer_test_placed`, and which test that names, are only tested.
+   When a test is placed by hand, it has the class that was sent, and no newer test of its student has
+   one. That no other placement gets `newer_test_placed`, and which test that names, are only tested.
+9. A test that needs a teacher and has had every minimum is suggested, unless its student is disabled,
+   `since` leaves it out, or a newer test has a class or could be given one. Making `/suggestions` and
+   `/classes` from those tests, and that `/placements` then takes them, are only tested. A test that was
+   ended short of a minimum is never suggested.
 
 **Checked at every write:** that a test begins under the plan in force, that a test which staff place
 gives its student their class, and the other named rules in src/state.stet, which are proved too.
