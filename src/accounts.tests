@@ -1,5 +1,5 @@
 import server/scenarios { anonymous }
-import ./scenes { enrolled, logged_in, try_enrolling, with_server }
+import ./scenes { enrolled, logged_in, set_enabled, try_enrolling, with_server }
 
 fn login_status(name: Str, password: Str) -> Int {
   anonymous()
@@ -44,9 +44,9 @@ test "a teacher who has left is shut out, and can't do that to the admin" with s
     expect tom.put("/people/{head_id}/access", `{"is_enabled":false}`).status() == 403
     expect tom.put("/people/{head_id}/password", `{"password":"mine from now"}`).status() == 403
 
-    expect head.put("/people/{tom_id}/access", `{"is_enabled":false}`).status() == 204
+    set_enabled(head, tom_id, false)
     expect tom.get("/people").status() == 401 and login_status("tom", "tom password") == 403
-    expect head.put("/people/{tom_id}/access", `{"is_enabled":true}`).status() == 204
+    set_enabled(head, tom_id, true)
     expect logged_in("tom").get("/people").status() == 200
   })
 }

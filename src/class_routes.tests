@@ -2,8 +2,11 @@ import tasks
 import server/scenarios { Reply, TestClient, kill, start, wait }
 import ./plan { Plan, Skill }
 import ./samples
-import ./scenes { enrolled, logged_in, respond, school, upload, with_server }
-import ./staff_steps { class_list, class_sizes, lines, place_all, place_one, suggested }
+import ./scenes {
+  cancel_test, class_list, class_sizes, close_calls, enrolled, lines, logged_in, place_all,
+  place_one, refusal, respond, retire_bank, school, set_enabled, student_id_of, suggested, upload,
+  with_server,
+}
 
 with scenarios
 
@@ -33,7 +36,7 @@ fn finish_test(student: TestClient, right: Int) -> Text {
 fn newcomer(head: TestClient, name: Str, right: Int) -> Student {
   client = enrolled(head, name)
   test_id = finish_test(client, right)
-  Student { client, id: head.get("/tests/{test_id}").text_at("test.student_id"), test_id }
+  Student { client, id: student_id_of(head, test_id), test_id }
 }
 
 data School { head: TestClient, ann: Student, bo: Student, cy: Student }
@@ -55,15 +58,6 @@ fn with_three_waiting(scene: fn(School)) {
 
 fn School.place_three(self, staff: TestClient) -> Reply {
   place_all(staff, [(@ann.test_id, "B1"), (@bo.test_id, "A2"), (@cy.test_id, "A1")])
-}
-
-fn refusal(reply: Reply) -> Text {
-  "{reply.status()} {reply.text_at("error")} {reply.text_at("field")}"
-}
-
-fn set_enabled(staff: TestClient, student: Student, is_enabled: Bool) {
-  body = json.object().put("is_enabled", is_enabled).finish()
-  expect staff.put("/people/{student.id}/access", body).status() == 204
 }
 
 fn started(staff: TestClient, test_id: Str) -> Text {
@@ -115,7 +109,7 @@ test "a finished retake replaces its student's suggestion, and `since` leaves ou
   with_three_waiting((School { head, cy, .. }) => {
     retake = finish_test(cy.client, 2)
     expect suggested(head) == ["ann B1 61 null", "bo A1 41 null", "cy B1 61 null"]
-    expect lines(head.get("/close-calls"), ["id"]).has(cy.test_id)
+    expect close_calls(head).has(cy.test_id)
 
     expect refusal(place_all(head, [(cy.test_id, "A1")])) == "409 not_waiting placements[0]"
 
@@ -133,10 +127,7 @@ test "a finished retake replaces its student's suggestion, and `since` leaves ou
 fn cut_short(head: TestClient) -> Text {
   di = enrolled(head, "di")
   shown = di.post("/me/tests", "")
-  for id in lines(head.get("/questions"), ["id"]) {
-    expect head.put("/questions/{id}/retirement", `{"is_retired":true}`).status() == 200
-  }
-
+  retire_bank(head)
   expect respond(di, shown, 1).text_at("status") == "needs_teacher"
   shown.text_at("id")
 }
@@ -162,7 +153,7 @@ test "a teacher places several students together, and that outlasts a restart" {
       expect lines(tom.get("/tests"), ["student_name", "class", "ruling.teacher_id", "ruling.note"])
         == ["cy A1 {tom_id} January", "bo A2 {tom_id} January", "ann B1 {tom_id} January"]
       expect intake.bo.client.get("/me/tests/{intake.bo.test_id}").text_at("class") == "A2"
-      expect suggested(tom) == [] and tom.get("/close-calls").int_at("items.size") == 0
+      expect suggested(tom) == [] and close_calls(tom) == []
       expect class_sizes(tom) == ["A1 true 1 0", "A2 true 1 0", "B1 true 1 0"]
       kill()
       start([])
@@ -174,7 +165,7 @@ test "one refused entry refuses the whole list, and is named" {
   with_three_waiting(intake => {
     School { head, ann, bo, cy } = intake
     expect place_one(enrolled(head, "tom", "teacher"), bo.test_id, "A1").status() == 200
-    set_enabled(head, cy, false)
+    set_enabled(head, cy.id, false)
     before = head.get("/tests").body
 
     expect refusal(intake.place_three(head)) == "409 not_waiting placements[1]"
@@ -191,7 +182,7 @@ test "one refused entry refuses the whole list, and is named" {
         == "{reason} placements[1]"
     }
 
-    set_enabled(head, cy, true)
+    set_enabled(head, cy.id, true)
     for class in ["C2", "a1", ""] {
       expect refusal(place_all(head, [(ann.test_id, "B1"), (cy.test_id, class)]))
         == "400 unknown_class placements[1]"
@@ -252,7 +243,7 @@ test "a student stays in their class until a retake gives them another, unless t
     expect last_page.json_at("items") == head.get("/tests?limit=1").json_at("items")
     expect last_page.json_at("next") == "null"
 
-    expect head.post("/tests/{retake}/cancellation", "\{}").status() == 200
+    expect cancel_test(head, retake).status() == 200
     expect class_list(head, "A1") == ["cy"] and class_list(head, "B1") == ["ann"]
   })
 }
@@ -270,10 +261,10 @@ test "classes from earlier plans are listed while an enabled student has them" {
     ]
     expect class_sizes(head) == all_four
 
-    set_enabled(head, bo, false)
+    set_enabled(head, bo.id, false)
     expect class_list(head, "A2") == []
     expect class_sizes(head) == ["A1 true 1 0", "Upper / evening true 0 0", "B1 false 1 0"]
-    set_enabled(head, bo, true)
+    set_enabled(head, bo.id, true)
     expect class_list(head, "A2") == ["bo"] and class_sizes(head) == all_four
 
     retake = finish_test(ann.client, 2)

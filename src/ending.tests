@@ -3,9 +3,10 @@ import tasks
 import server/scenarios { Reply, TestClient, kill, start, wait }
 import ./plan { Plan, Skill }
 import ./samples
-import ./scenes { enrolled, logged_in, respond, school, upload, with_server }
-import ./staff_steps {
-  class_list, class_sizes, end, lines, place_all, place_one, refusal, suggested,
+import ./scenes {
+  cancel_test, class_list, class_sizes, close_calls, end_test, enrolled, lines, logged_in,
+  place_all, place_one, refusal, respond, school, set_enabled, student_id_of, suggested, upload,
+  with_server,
 }
 
 with scenarios
@@ -43,14 +44,14 @@ fn with_test_left(scene: fn(School)) {
 
 fn expect_already_ended(staff: TestClient, id: Str) {
   before = staff.get("/tests/{id}").body
-  expect refusal(end(staff, id)) == "409 test_ended"
+  expect refusal(end_test(staff, id)) == "409 test_ended"
   expect staff.get("/tests/{id}").body == before
 }
 
 test "an ended test needs a teacher and is suggested, and that outlasts a restart" {
   with_test_left((School { tom, id, .. }) => {
     expect suggested(tom) == []
-    reply = end(tom, id)
+    reply = end_test(tom, id)
     expect reply.status() == 200
 
     for _ in 0..2 {
@@ -61,7 +62,7 @@ test "an ended test needs a teacher and is suggested, and that outlasts a restar
       expect lines(tests, ["level", "uncertainty"]) == ["1.63 1.53"]
       expect List.filled_by(3, i => reply.int_at("chances.{i}.percent")) == [4, 23, 71]
 
-      expect lines(tom.get("/close-calls"), ["id"]) == [id]
+      expect close_calls(tom) == [id]
       expect suggested(tom) == ["ann B1 71 null"]
       expect class_sizes(tom) == ["A1 true 0 0", "A2 true 0 0", "B1 true 0 1"]
       kill()
@@ -73,7 +74,7 @@ test "an ended test needs a teacher and is suggested, and that outlasts a restar
 test "the question on screen is dropped, and the answers before it are kept" {
   with_test_left((School { tom, ann, id, left, .. }) => {
     answers = tom.get("/tests/{id}").json_at("answers")
-    expect end(tom, id).status() == 200
+    expect end_test(tom, id).status() == 200
     expect lines(ann.get("/me/tests"), ["status", "answered", "question", "class"])
       == ["needs_teacher 3 null null"]
 
@@ -105,21 +106,21 @@ fn tallies_from(staff: TestClient, id: Str) -> Map<Text, Text> {
 test "an ended test's answers count in the statistics from that moment, and only once" {
   with_test_left((School { tom, ann, id, left, .. }) => {
     expect tallies(tom).is_empty()
-    expect end(tom, id).status() == 200
+    expect end_test(tom, id).status() == 200
     expect tallies(tom).values() == ["1 1", "1 1", "1 1"] and tallies(tom) == tallies_from(tom, id)
 
     counted = tom.get("/questions").body
-    expect end(tom, id).status() == 409 and respond(ann, left, right).status() == 409
+    expect end_test(tom, id).status() == 409 and respond(ann, left, right).status() == 409
     expect place_all(tom, [(id, "B1")]).status() == 200
     expect tom.get("/questions").body == counted
-    expect tom.post("/tests/{id}/cancellation", "\{}").status() == 200
+    expect cancel_test(tom, id).status() == 200
     expect tom.get("/questions").body == counted
   })
 }
 
 test "an ended test can be placed, and an ended retake leaves that class as it is" {
   with_test_left((School { tom, ann, id, .. }) => {
-    expect end(tom, id).status() == 200
+    expect end_test(tom, id).status() == 200
     expect place_all(tom, [(id, "B1")]).int_at("placed") == 1
     expect_already_ended(tom, id)
     expect ann.get("/me/tests/{id}").text_at("class") == "B1" and class_list(tom, "B1") == ["ann"]
@@ -128,10 +129,10 @@ test "an ended test can be placed, and an ended retake leaves that class as it i
     retake = begun.text_at("id")
     expect retake != id and begun.int_at("answered") == 0
     _ = begin_and_answer(ann, wrong, 3)
-    expect end(tom, retake).status() == 200
+    expect end_test(tom, retake).status() == 200
     expect class_list(tom, "B1") == ["ann"] and suggested(tom) == ["ann A1 81 B1"]
 
-    expect tom.post("/tests/{retake}/cancellation", "\{}").status() == 200
+    expect cancel_test(tom, retake).status() == 200
     expect class_list(tom, "B1") == ["ann"] and suggested(tom) == []
     expect_already_ended(tom, retake)
   })
@@ -141,22 +142,22 @@ test "a test that's ended short of a minimum is a close call, but is neither sug
   answered = each(0, 1)
   with_test_left((School { head, tom, .. }) => {
     short = begin_and_answer(enrolled(head, "bo"), right, answered).text_at("id")
-    expect end(tom, short).status() == 200
+    expect end_test(tom, short).status() == 200
     expect lines(tom.get("/close-calls"), ["id", "shortfall"]) == ["{short} ended_by_staff"]
     expect suggested(tom) == []
     expect class_sizes(tom) == ["A1 true 0 0", "A2 true 0 0", "B1 true 0 0"]
 
     expect refusal(place_one(tom, short, "B1")) == "409 minimum_not_met"
-    expect refusal(place_all(tom, [(short, "B1")])) == "409 minimum_not_met"
-    expect tom.post("/tests/{short}/cancellation", "\{}").status() == 200
-    expect lines(tom.get("/close-calls"), ["id"]) == []
+    expect refusal(place_all(tom, [(short, "B1")])) == "409 minimum_not_met placements[0]"
+    expect cancel_test(tom, short).status() == 200
+    expect close_calls(tom) == []
   })
 }
 
 test "only staff end a test, and only one that's in progress" {
   with_test_left((School { head, tom, ann, id, left }) => {
-    expect end(ann, id).status() == 403
-    expect refusal(end(tom, "made-up")) == "404 not_found"
+    expect end_test(ann, id).status() == 403
+    expect refusal(end_test(tom, "made-up")) == "404 not_found"
     expect tom.post("/tests/{id}/ending", `{"note":"went home"}`).status() == 400
     expect ann.get("/me/tests/{id}").body == left.body
 
@@ -169,11 +170,11 @@ test "only staff end a test, and only one that's in progress" {
 
 test "a disabled student's test can be ended, and is suggested once they're enabled" {
   with_test_left((School { tom, id, .. }) => {
-    access = "/people/{tom.get("/tests/{id}").text_at("test.student_id")}/access"
-    expect tom.put(access, `{"is_enabled":false}`).status() == 204
-    expect end(tom, id).status() == 200 and suggested(tom) == []
+    ann_id = student_id_of(tom, id)
+    set_enabled(tom, ann_id, false)
+    expect end_test(tom, id).status() == 200 and suggested(tom) == []
 
-    expect tom.put(access, `{"is_enabled":true}`).status() == 204
+    set_enabled(tom, ann_id, true)
     expect suggested(tom) == ["ann B1 71 null"]
   })
 }
@@ -185,7 +186,7 @@ test "a test waits until staff end it, and a retake doesn't show the dropped que
     wait(400 * 24h)
     (tom, ann) = (logged_in("tom"), logged_in("ann"))
     expect ann.get("/me/tests/{id}").body == left.body
-    expect end(tom, id).status() == 200
+    expect end_test(tom, id).status() == 200
 
     retake = ann.post("/me/tests", "")
     expect retake.status() == 201
@@ -196,7 +197,7 @@ test "a test waits until staff end it, and a retake doesn't show the dropped que
 test "an answer that races an ending is either kept and counted, or refused" {
   with_test_left((School { tom, ann, id, left, .. }) => {
     replies = simulate(only: [], () => {
-      tasks.map_index(2, i => if i == 0 { respond(ann, left, wrong) } else { end(tom, id) })
+      tasks.map_index(2, i => if i == 0 { respond(ann, left, wrong) } else { end_test(tom, id) })
     })
 
     (answer, ending) = (replies[0], replies[1])
@@ -212,7 +213,7 @@ test "an answer that races an ending is either kept and counted, or refused" {
 test "of two teachers who end a test at once, one ends it, and its answers count once" {
   with_test_left((School { head, tom, id, .. }) => {
     staff = [head, tom]
-    statuses = simulate(only: [], () => tasks.map_index(2, i => end(staff[i], id).status()))
+    statuses = simulate(only: [], () => tasks.map_index(2, i => end_test(staff[i], id).status()))
     expect statuses.sorted() == [200, 409] and tallies(tom) == tallies_from(tom, id)
   })
 }
@@ -221,7 +222,7 @@ test "of two teachers who end a test at once, one ends it, and its answers count
 test "whatever fails, a test is ended and counted together or not at all, and a retry does it once" {
   with_test_left((School { tom, id, .. }) => {
     staff = tom.with_header("idempotency-key", "Ann went home")
-    reply = simulate(() => end(staff, id))
+    reply = simulate(() => end_test(staff, id))
 
     if tom.get("/tests/{id}").text_at("test.status") == "in_progress" {
       expect reply.end is not :status(200) and tallies(tom).is_empty()
@@ -229,7 +230,7 @@ test "whatever fails, a test is ended and counted together or not at all, and a 
       expect tallies(tom) == tallies_from(tom, id)
     }
 
-    expect end(staff, id).text_at("shortfall") == "ended_by_staff"
+    expect end_test(staff, id).text_at("shortfall") == "ended_by_staff"
     expect tallies(tom).values() == ["1 1", "1 1", "1 1"]
   })
 }

@@ -5,7 +5,9 @@ import server/access_test { Customer }
 import server/request_search
 import server/scenarios { Reply, TestClient, as_user, kill, set_disk_fault, start }
 import ./samples
-import ./scenes { enrolled, logged_in, respond, sit, stocked_school, upload, with_server }
+import ./scenes {
+  cancel_test, enrolled, logged_in, place_one, respond, sit, stocked_school, upload, with_server,
+}
 import ./plan { Plan }
 import ./standing { Placement }
 
@@ -72,9 +74,9 @@ fn set_up_student(name: Str) -> Customer {
   test_id = sit(student, 1.5).id
   together = json.object().put("placements", [Placement { test_id, class: "C" }])
   expect head.post("/placements", together.finish()).status() == 200
-  expect head.post("/tests/{test_id}/placement", `{"class":"B"}`).status() == 200
+  expect place_one(head, test_id, "B").status() == 200
   abandoned = student.post("/me/tests", "").text_at("id")
-  expect head.post("/tests/{abandoned}/cancellation", `{"note":"ill"}`).status() == 200
+  expect cancel_test(head, abandoned, "ill").status() == 200
   expect respond(student, student.post("/me/tests", ""), 1).status() == 200
 
   add_two_questions(head)

@@ -2,7 +2,7 @@ import server/scenarios
 import ./plan { Plan }
 import ./question { Choice, Prompt }
 import ./samples
-import ./scenes { enrolled, school, sit, upload, with_server }
+import ./scenes { enrolled, school, set_retirement, sit, upload, with_server }
 
 test "a batch is added whole or not at all, and only staff see it" with scenarios {
   with_server(() => {
@@ -33,7 +33,7 @@ test "a question can't come back under a new id, even once it's reworded or reti
       expect head.put("/questions/{id}", json.encode(reworded)).int_at("revision") == 2
     }
 
-    expect head.put("/questions/{id}/retirement", `{"is_retired":true}`).status() == 200
+    set_retirement(head, id, true)
 
     expect upload(head, [original]).status() == 409 and upload(head, [reworded]).status() == 409
     other = upload(head, [samples.question("grammar", 1)]).text_at("ids.0")

@@ -3,9 +3,10 @@ import tasks
 import server/scenarios { TestClient }
 import ./plan { Plan, Skill }
 import ./samples
-import ./scenes { enrolled, respond, school, upload, with_server }
-import ./staff_steps {
-  class_list, class_sizes, end, lines, place_all, place_one, refusal, suggested,
+import ./scenes {
+  cancel_test, class_list, class_sizes, close_calls, end_test, enrolled, lines, place_all,
+  place_one, refusal, respond, retire_bank, school, set_enabled, student_id_of, suggested, upload,
+  with_server,
 }
 
 with scenarios
@@ -45,15 +46,13 @@ fn take_test(student: TestClient, choices: [Int]) -> Text {
 // The student leaves after these choices, and staff end the test. Returns its id.
 fn leave_test(staff: TestClient, student: TestClient, choices: [Int]) -> Text {
   id = take_test(student, choices)
-  expect end(staff, id).status() == 200
+  expect end_test(staff, id).status() == 200
   id
 }
 
 fn suggested_tests(staff: TestClient) -> List<Text> {
   lines(staff.get("/suggestions"), ["test_id", "class", "percent"])
 }
-
-fn close_calls(staff: TestClient) -> List<Text> { lines(staff.get("/close-calls"), ["id"]) }
 
 test "a student still waits on their first test when a retake is ended short of its minimum" {
   answered = each(0, 1)
@@ -65,7 +64,7 @@ test "a student still waits on their first test when a retake is ended short of 
     expect class_sizes(head) == ["A1 true 0 0", "A2 true 0 1", "B1 true 0 0"]
     expect close_calls(head) == [first, retake]
 
-    expect refusal(place_all(head, [(retake, "A2")])) == "409 minimum_not_met"
+    expect refusal(place_all(head, [(retake, "A2")])) == "409 minimum_not_met placements[0]"
     expect place_all(head, [(first, "A2")]).status() == 200
     expect class_list(head, "A2") == ["ann"] and suggested(head) == []
   })
@@ -75,10 +74,7 @@ test "a student still waits on their first test when a retake runs out short of 
   with_school(head => {
     ann = enrolled(head, "ann")
     (first, retake) = (take_test(ann, mixed), take_test(ann, []))
-    for id in lines(head.get("/questions"), ["id"]) {
-      expect head.put("/questions/{id}/retirement", `{"is_retired":true}`).status() == 200
-    }
-
+    retire_bank(head)
     expect take_test(ann, [right]) == retake
     expect head.get("/tests/{retake}").text_at("test.shortfall") == "minimum_not_met"
     expect suggested_tests(head) == ["{first} A2 48"]
@@ -92,7 +88,7 @@ test "a student waits on an ended retake that has had its minimum, even after a 
     first = take_test(ann, mixed)
     retake = leave_test(head, ann, [right, right])
     expect suggested_tests(head) == ["{retake} B1 61"]
-    expect refusal(place_all(head, [(first, "A2")])) == "409 not_waiting"
+    expect refusal(place_all(head, [(first, "A2")])) == "409 not_waiting placements[0]"
 
     _ = leave_test(head, ann, [])
     expect suggested_tests(head) == ["{retake} B1 61"]
@@ -119,7 +115,7 @@ test "a test can't be placed while a newer one has a class, but can be canceled"
     expect close_calls(head) == [first]
 
     expect place_one(head, retake, "B1").status() == 200 and classes_of(head, "ed") == ["B1"]
-    expect head.post("/tests/{first}/cancellation", "\{}").status() == 200
+    expect cancel_test(head, first).status() == 200
     expect refusal(place_one(head, first, "B1")) == "409 test_canceled"
     expect close_calls(head) == [] and classes_of(head, "ed") == ["B1"]
   })
@@ -129,12 +125,12 @@ test "a test can be placed if its retakes are canceled, in progress or without a
   with_school(head => {
     ed = enrolled(head, "ed")
     (first, retake) = (take_test(ed, mixed), take_test(ed, all_wrong))
-    expect head.post("/tests/{retake}/cancellation", "\{}").status() == 200
+    expect cancel_test(head, retake).status() == 200
     expect place_one(head, first, "B1").status() == 200 and classes_of(head, "ed") == ["B1"]
 
     third = take_test(ed, [])
     expect place_one(head, first, "A2").status() == 200 and classes_of(head, "ed") == ["A2"]
-    expect end(head, third).status() == 200
+    expect end_test(head, third).status() == 200
     expect place_one(head, first, "A2").status() == 200 and classes_of(head, "ed") == ["A2"]
   })
 }
@@ -146,10 +142,8 @@ test "a test can't be placed over several newer ones, and the newest with a clas
     _ = take_test(ed, mixed)
 
     // A disabled account can be enabled again, and its newest class would then stand.
-    student_id = head.get("/tests/{ids[0]}").text_at("test.student_id")
     for is_enabled in [true, false] {
-      access = "\{\"is_enabled\":{is_enabled}}"
-      expect head.put("/people/{student_id}/access", access).status() == 204
+      set_enabled(head, student_id_of(head, ids[0]), is_enabled)
       refused = place_one(head, ids[0], "B1")
       expect refusal(refused) == "409 newer_test_placed"
       expect refused.text_at("message").contains(ids[2])

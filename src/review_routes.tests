@@ -1,13 +1,9 @@
 import server/scenarios { Reply, TestClient, kill, start, wait }
 import ./plan { Plan }
 import ./samples
-import ./scenes { enrolled, logged_in, respond, school, sit, stocked_school, with_server }
-
-fn placed_in(staff: TestClient, id: Str, class: Str) -> Reply {
-  staff.post(
-    "/tests/{id}/placement",
-    json.object().put("class", class).put("note", "we talked").finish(),
-  )
+import ./scenes {
+  cancel_test, close_calls, enrolled, lines, logged_in, place_one, respond, school, set_retirement,
+  sit, stocked_school, with_server,
 }
 
 test "close calls are listed, waiting students first, until a teacher decides them" with scenarios {
@@ -24,15 +20,15 @@ test "close calls are listed, waiting students first, until a teacher decides th
     expect calls.text_at("items.0.shortfall") == "reached_max_questions"
     expect calls.text_at("items.1.id") == near.id and calls.text_at("items.1.class") == "B"
 
-    expect placed_in(di, unsure.id, "C").status() == 403
-    expect placed_in(tom, unsure.id, "D").text_at("error") == "unknown_class"
-    expect placed_in(tom, unsure.id, "C").text_at("ruling.note") == "we talked"
+    expect place_one(di, unsure.id, "C").status() == 403
+    expect place_one(tom, unsure.id, "D").text_at("error") == "unknown_class"
+    expect place_one(tom, unsure.id, "C", "we talked").text_at("ruling.note") == "we talked"
     seen = di.get("/me/tests/{unsure.id}")
     expect seen.text_at("class") == "C" and not seen.contains("we talked")
 
-    expect placed_in(tom, near.id, "B").status() == 200
-    expect tom.get("/close-calls").int_at("items.size") == 0
-    expect placed_in(tom, clear.id, "B").text_at("class") == "B"
+    expect place_one(tom, near.id, "B").status() == 200
+    expect close_calls(tom) == []
+    expect place_one(tom, clear.id, "B").text_at("class") == "B"
   })
 }
 
@@ -41,7 +37,7 @@ fn close_call_ids(staff: TestClient, limit: Int, on_page: fn([Text])) -> List<Te
   var ids = List<Text>(), from = ""
   loop {
     page = staff.get("/close-calls?limit={limit}&from={from}")
-    found = List.filled_by(page.int_at("items.size"), i => page.text_at("items.{i}.id"))
+    found = lines(page, ["id"])
     on_page(found)
     ids.append(found)
     if page.json_at("next") == "null" { return ids }
@@ -76,12 +72,12 @@ test "whoever waits is on some page of the close calls, whatever happens before 
       staff,
       limit,
       ids => for id in ids {
-        reply = placed_in(staff, id, "B")
+        reply = place_one(staff, id, "B")
         if id == waiting[1] {
           expect reply.status() == 200
         } else {
           expect reply.text_at("error") == "newer_test_placed"
-          expect staff.post("/tests/{id}/cancellation", "\{}").status() == 200
+          expect cancel_test(staff, id).status() == 200
         }
       },
     )
@@ -114,20 +110,19 @@ test "not even a teacher can place a student whose test missed a minimum" with s
     head = stocked_school(per_skill: 3)
     ann = enrolled(head, "ann")
     id = ann.post("/me/tests", "").text_at("id")
-    expect placed_in(head, id, "A").text_at("error") == "test_in_progress"
+    expect place_one(head, id, "A").text_at("error") == "test_in_progress"
 
     bank = head.get("/questions")
     for reading in [1, 3] {
-      path = "/questions/{bank.text_at("items.{reading}.id")}/retirement"
-      expect head.put(path, `{"is_retired":true}`).status() == 200
+      set_retirement(head, bank.text_at("items.{reading}.id"), true)
     }
 
     expect sit(ann, -6.0).last.text_at("status") == "needs_teacher"
     expect head.get("/close-calls").text_at("items.0.shortfall") == "minimum_not_met"
-    expect placed_in(head, id, "A").text_at("error") == "minimum_not_met"
+    expect place_one(head, id, "A").text_at("error") == "minimum_not_met"
 
-    expect head.post("/tests/{id}/cancellation", "\{}").text_at("status") == "canceled"
-    expect head.get("/close-calls").int_at("items.size") == 0
+    expect cancel_test(head, id).text_at("status") == "canceled"
+    expect close_calls(head) == []
   })
 }
 
@@ -136,9 +131,9 @@ test "a canceled test's unanswered question isn't shown again" with scenarios {
     head = stocked_school()
     ann = enrolled(head, "ann")
     shown = ann.post("/me/tests", "")
-    expect head.post("/tests/{shown.text_at("id")}/cancellation", "\{}").status() == 200
+    expect cancel_test(head, shown.text_at("id")).status() == 200
     expect respond(ann, shown, 1).text_at("error") == "test_ended"
-    expect placed_in(head, shown.text_at("id"), "A").text_at("error") == "test_canceled"
+    expect place_one(head, shown.text_at("id"), "A").text_at("error") == "test_canceled"
     expect not sit(ann, 0.0).prompts.has(shown.text_at("question.prompt"))
   })
 }

@@ -1,10 +1,15 @@
-// Steps that the scenes share. A scene runs the real server on a simulated network, disk and clock.
-import json
+// Every step that scenes share. A scene runs the real server on a simulated network, disk and
+// clock. A step that returns a Reply leaves its caller to check it, and the others expect to
+// succeed.
+import json { Json }
 import server/scenarios { Reply, TestClient, anonymous, as_user }
 import ./main
 import ./plan { Plan }
 import ./question { Question }
 import ./samples
+import ./standing { Placement }
+
+// Setting up a school
 
 pub fn with_server(scene: fn()) {
   scenarios.run(main.main, settings: ["ADMIN_NAME=head", "ADMIN_PASSWORD=head password"], scene)
@@ -44,6 +49,8 @@ pub fn stocked_school(per_skill: Int = 50, plan: Plan = samples.plan()) -> TestC
   head
 }
 
+// What students do
+
 // Answers the question that `shown` has.
 pub fn respond(student: TestClient, shown: Reply, choice: Int) -> Reply {
   body = json.object().put("question_id", shown.text_at("question.id")).put("choice", choice)
@@ -63,4 +70,74 @@ pub fn sit(student: TestClient, level: F64) -> Sitting {
   }
 
   Sitting { id: shown.text_at("id"), prompts, last: shown }
+}
+
+// What staff do
+
+pub fn end_test(staff: TestClient, test_id: Str) -> Reply {
+  staff.post("/tests/{test_id}/ending", "\{}")
+}
+
+// A note that's none is left out of the request.
+data Decision is Json { class: Text? = none, note: Text? }
+
+pub fn cancel_test(staff: TestClient, test_id: Str, note: Text? = none) -> Reply {
+  staff.post("/tests/{test_id}/cancellation", json.encode(Decision { note }))
+}
+
+pub fn place_one(staff: TestClient, test_id: Str, class: Str, note: Text? = none) -> Reply {
+  staff.post("/tests/{test_id}/placement", json.encode(Decision { class, note }))
+}
+
+pub fn place_all(staff: TestClient, entries: [(Text, Text)], note: Str = "January") -> Reply {
+  placements = entries.map(((test_id, class)) => Placement { test_id, class })
+  staff.post("/placements", json.object().put("placements", placements).put("note", note).finish())
+}
+
+pub fn set_enabled(staff: TestClient, person_id: Str, is_enabled: Bool) {
+  body = json.object().put("is_enabled", is_enabled).finish()
+  expect staff.put("/people/{person_id}/access", body).status() == 204
+}
+
+pub fn set_retirement(staff: TestClient, question_id: Str, is_retired: Bool) {
+  body = json.object().put("is_retired", is_retired).finish()
+  expect staff.put("/questions/{question_id}/retirement", body).status() == 200
+}
+
+pub fn retire_bank(staff: TestClient) {
+  for id in lines(staff.get("/questions?limit=200"), ["id"]) { set_retirement(staff, id, true) }
+}
+
+// Reading replies and lists
+
+// Returns the status, the error's code, and the field that it names, if it names one.
+pub fn refusal(reply: Reply) -> Text {
+  reason = "{reply.status()} {reply.text_at("error")}"
+  field = json.parse(reply.body).at("field").opt_text() else return reason
+  "{reason} {field}"
+}
+
+// Returns a line for each item, which has these fields' JSON without its quotes.
+pub fn lines(list: Reply, fields: [Str]) -> List<Text> {
+  List.filled_by(list.int_at("items.size"), i => {
+    fields.map(field => list.json_at("items.{i}.{field}").replace("\"", "")).join(" ")
+  })
+}
+
+pub fn student_id_of(staff: TestClient, test_id: Str) -> Text {
+  staff.get("/tests/{test_id}").text_at("test.student_id")
+}
+
+pub fn close_calls(staff: TestClient) -> List<Text> { lines(staff.get("/close-calls"), ["id"]) }
+
+pub fn suggested(staff: TestClient, query: Str = "") -> List<Text> {
+  lines(staff.get("/suggestions?{query}"), ["student_name", "class", "percent", "current_class"])
+}
+
+pub fn class_list(staff: TestClient, class: Str, query: Str = "") -> List<Text> {
+  lines(staff.get("/class-list?class={class.percent_encode()}&{query}"), ["student_name"])
+}
+
+pub fn class_sizes(staff: TestClient, query: Str = "") -> List<Text> {
+  lines(staff.get("/classes?{query}"), ["class", "is_in_plan", "students", "suggested"])
 }

@@ -4,8 +4,7 @@ import server/scenarios { Reply, TestClient }
 import ./plan { Name, Plan, Skill }
 import ./question { Choice, Prompt, Question }
 import ./samples
-import ./scenes { school, upload, with_server }
-import ./staff_steps { refusal }
+import ./scenes { refusal, school, upload, with_server }
 import ./state as states
 
 with scenarios
@@ -24,6 +23,11 @@ fn offer_everywhere(staff: TestClient, other: Str, original: Str = "un café") -
     staff.put("/plan", json.encode(Plan { ..samples.plan(), classes: names })),
     staff.put("/plan", json.encode(Plan { ..samples.plan(), skills })),
   ]
+}
+
+// Only an upload names the entry that was refused.
+fn refused_everywhere(reason: Str) -> List<Text> {
+  ["{reason} questions[0]", reason, reason, reason]
 }
 
 test "no two choices, classes or skills look the same" {
@@ -54,7 +58,7 @@ test "a joiner that can't be seen makes no difference" {
 
   with_server(() => {
     replies = offer_everywhere(school(), other, original)
-    expect replies.map(reply => refusal(reply)) == List.filled(4, Text("400 look_alike"))
+    expect replies.map(reply => refusal(reply)) == refused_everywhere("400 look_alike")
   })
 }
 
@@ -76,7 +80,7 @@ test "no choice, class or skill has a control character" {
   (original, other) = each(("lives", "lives\u{1}"), ("lives", "lives\u{7f}"), ("A1", "A1\u{1}"))
   with_server(() => {
     replies = offer_everywhere(school(), other, original)
-    expect replies.map(reply => refusal(reply)) == List.filled(4, Text("400 control_character"))
+    expect replies.map(reply => refusal(reply)) == refused_everywhere("400 control_character")
   })
 }
 
@@ -89,7 +93,7 @@ test "a question's prompt and skill have no control character, apart from white 
 
     prompt: Prompt = "She ___ there.\u{7f}"
     for question in [Question { ..sample, prompt }, Question { ..sample, skill: "grammar\u{1}" }] {
-      expect refusal(upload(head, [question])) == "400 control_character"
+      expect refusal(upload(head, [question])) == "400 control_character questions[0]"
       corrected = head.put("/questions/{added.text_at("ids.0")}", json.encode(question))
       expect refusal(corrected) == "400 control_character"
     }

@@ -2,7 +2,7 @@ import json
 import server/scenarios
 import ./plan { Plan }
 import ./samples
-import ./scenes { enrolled, logged_in, respond, school, sit, stocked_school, upload, with_server }
+import ./scenes { enrolled, respond, school, sit, stocked_school, upload, with_server }
 import ./question { Question }
 
 test "students receive a class, or are marked for a teacher" with scenarios {
