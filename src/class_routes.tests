@@ -1,57 +1,36 @@
 import tasks
 import server/scenarios { Reply, TestClient, kill, start, wait }
-import ./plan { Plan, Skill }
-import ./samples
+import ./plan { Plan }
+import ./samples { right, wrong }
 import ./scenes {
   cancel_test, class_list, class_sizes, close_calls, enrolled, lines, logged_in, place_all,
-  place_one, refusal, respond, retire_bank, school, set_enabled, student_id_of, suggested, upload,
-  with_server,
+  place_one, refusal, respond, retire_bank, school, set_enabled, student_id_of, suggested,
+  take_test, with_grammar_school, with_server,
 }
 
 with scenarios
 
-fn two_question_plan() -> Plan {
-  Plan {
-    skills: [Skill { name: "grammar", minimum: 2 }],
-    classes: ["A1", "A2", "B1"],
-    boundaries: [-0.9, 0.8],
-    max_questions: 2,
-  }
-}
+fn two_question_plan() -> Plan { samples.grammar_plan(max_questions: 2) }
 
 data Student { client: TestClient, id: Text, test_id: Text }
 
-// Takes or finishes a test with this many right answers, and returns its id.
-fn finish_test(student: TestClient, right: Int) -> Text {
-  wait(1s)  // so that no two tests begin at the same moment
-  var shown = student.post("/me/tests", "")
-  for number in 0..2 {
-    shown = respond(student, shown, if number < right { 1 } else { 0 })
-  }
-
-  expect shown.text_at("status") == "needs_teacher"
-  shown.text_at("id")
-}
-
-fn newcomer(head: TestClient, name: Str, right: Int) -> Student {
+fn newcomer(head: TestClient, name: Str, choices: [Int]) -> Student {
   client = enrolled(head, name)
-  test_id = finish_test(client, right)
-  Student { client, id: student_id_of(head, test_id), test_id }
+  sitting = take_test(client, choices)
+  expect sitting.last.text_at("status") == "needs_teacher"
+  Student { client, id: student_id_of(head, sitting.id), test_id: sitting.id }
 }
 
 data School { head: TestClient, ann: Student, bo: Student, cy: Student }
 
 // Ann's chances are 9, 29 and 61, Bo's are 41, 41 and 16, and Cy's are 71, 25 and 2.
 fn with_three_waiting(scene: fn(School)) {
-  with_server(() => {
-    head = school(two_question_plan())
-    questions = List.filled_by(10, number => samples.question("grammar", 0, number))
-    expect upload(head, questions).status() == 201
+  with_grammar_school(two_question_plan(), head => {
     scene(School {
       head,
-      ann: newcomer(head, "ann", 2),
-      bo: newcomer(head, "bo", 1),
-      cy: newcomer(head, "cy", 0),
+      ann: newcomer(head, "ann", [right, right]),
+      bo: newcomer(head, "bo", [right, wrong]),
+      cy: newcomer(head, "cy", [wrong, wrong]),
     })
   })
 }
@@ -107,7 +86,8 @@ test "a bad parameter is refused" {
 
 test "a finished retake replaces its student's suggestion, and `since` leaves out earlier tests" {
   with_three_waiting((School { head, cy, .. }) => {
-    retake = finish_test(cy.client, 2)
+    wait(1s)  // so that the retake begins later than every other test
+    retake = take_test(cy.client, [right, right]).id
     expect suggested(head) == ["ann B1 61 null", "bo A1 41 null", "cy B1 61 null"]
     expect close_calls(head).has(cy.test_id)
 
@@ -128,7 +108,7 @@ fn cut_short(head: TestClient) -> Text {
   di = enrolled(head, "di")
   shown = di.post("/me/tests", "")
   retire_bank(head)
-  expect respond(di, shown, 1).text_at("status") == "needs_teacher"
+  expect respond(di, shown, right).text_at("status") == "needs_teacher"
   shown.text_at("id")
 }
 
@@ -232,7 +212,7 @@ test "a student stays in their class until a retake gives them another, unless t
     expect ann.client.post("/me/tests", "").status() == 201
     expect class_list(head, "B1") == ["ann"]
 
-    retake = finish_test(ann.client, 0)
+    retake = take_test(ann.client, [wrong, wrong]).id
     expect class_list(head, "B1") == ["ann"] and suggested(head) == ["ann A1 71 B1"]
 
     expect place_all(head, [(retake, "A1")]).status() == 200
@@ -267,7 +247,7 @@ test "classes from earlier plans are listed while an enabled student has them" {
     set_enabled(head, bo.id, true)
     expect class_list(head, "A2") == ["bo"] and class_sizes(head) == all_four
 
-    retake = finish_test(ann.client, 2)
+    retake = take_test(ann.client, [right, right]).id
     expect refusal(place_all(head, [(retake, "B1")])) == "400 unknown_class placements[0]"
     expect place_all(head, [(retake, "Upper / evening")]).status() == 200
     expect class_list(head, "Upper / evening") == ["ann"]

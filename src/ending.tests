@@ -1,44 +1,24 @@
 // Staff end a test that its student has left.
 import tasks
 import server/scenarios { Reply, TestClient, kill, start, wait }
-import ./plan { Plan, Skill }
-import ./samples
+import ./samples { all_wrong, right, wrong }
 import ./scenes {
   cancel_test, class_list, class_sizes, close_calls, end_test, enrolled, lines, logged_in,
-  place_all, place_one, refusal, respond, school, set_enabled, student_id_of, suggested, upload,
-  with_server,
+  place_all, place_one, refusal, respond, set_enabled, student_id_of, suggested, take_test,
+  with_grammar_school,
 }
 
 with scenarios
-
-const right = 1
-const wrong = 0
-
-// Begins a test and makes this choice `count` times. Returns what the student then sees.
-fn begin_and_answer(student: TestClient, choice: Int, count: Int) -> Reply {
-  var shown = student.post("/me/tests", "")
-  for _ in 0..count { shown = respond(student, shown, choice) }
-  shown
-}
 
 // `id` is that of Ann's test, and `left` is what she last saw of it.
 data School { head: TestClient, tom: TestClient, ann: TestClient, id: Text, left: Reply }
 
 // Ann has got three right, and has left with the fourth on screen. Tom is a teacher.
 fn with_test_left(scene: fn(School)) {
-  with_server(() => {
-    head = school(Plan {
-      skills: [Skill { name: "grammar", minimum: 2 }],
-      classes: ["A1", "A2", "B1"],
-      boundaries: [-0.9, 0.8],
-      max_questions: 6,
-    })
-
-    questions = List.filled_by(20, number => samples.question("grammar", 0, number))
-    expect upload(head, questions).status() == 201
+  with_grammar_school(head => {
     (tom, ann) = (enrolled(head, "tom", "teacher"), enrolled(head, "ann"))
-    left = begin_and_answer(ann, right, 3)
-    scene(School { head, tom, ann, id: left.text_at("id"), left })
+    sitting = take_test(ann, [right; 3])
+    scene(School { head, tom, ann, id: sitting.id, left: sitting.last })
   })
 }
 
@@ -128,7 +108,7 @@ test "an ended test can be placed, and an ended retake leaves that class as it i
     begun = ann.post("/me/tests", "")
     retake = begun.text_at("id")
     expect retake != id and begun.int_at("answered") == 0
-    _ = begin_and_answer(ann, wrong, 3)
+    _ = take_test(ann, [wrong; 3])
     expect end_test(tom, retake).status() == 200
     expect class_list(tom, "B1") == ["ann"] and suggested(tom) == ["ann A1 81 B1"]
 
@@ -141,7 +121,7 @@ test "an ended test can be placed, and an ended retake leaves that class as it i
 test "a test that's ended short of a minimum is a close call, but is neither suggested nor placed" {
   answered = each(0, 1)
   with_test_left((School { head, tom, .. }) => {
-    short = begin_and_answer(enrolled(head, "bo"), right, answered).text_at("id")
+    short = take_test(enrolled(head, "bo"), List.filled(answered, right)).id
     expect end_test(tom, short).status() == 200
     expect lines(tom.get("/close-calls"), ["id", "shortfall"]) == ["{short} ended_by_staff"]
     expect suggested(tom) == []
@@ -161,9 +141,9 @@ test "only staff end a test, and only one that's in progress" {
     expect tom.post("/tests/{id}/ending", `{"note":"went home"}`).status() == 400
     expect ann.get("/me/tests/{id}").body == left.body
 
-    placed = begin_and_answer(enrolled(head, "bo"), wrong, 5)
-    expect placed.text_at("class") == "A1"
-    expect_already_ended(tom, placed.text_at("id"))
+    placed = take_test(enrolled(head, "bo"), all_wrong)
+    expect placed.last.text_at("class") == "A1"
+    expect_already_ended(tom, placed.id)
     expect class_list(tom, "A1") == ["bo"]
   })
 }

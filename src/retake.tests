@@ -1,51 +1,18 @@
 // What a retake does to a student's earlier tests.
 import tasks
 import server/scenarios { TestClient }
-import ./plan { Plan, Skill }
-import ./samples
+import ./samples { all_wrong, mixed, right }
 import ./scenes {
   cancel_test, class_list, class_sizes, close_calls, end_test, enrolled, lines, place_all,
-  place_one, refusal, respond, retire_bank, school, set_enabled, student_id_of, suggested, upload,
-  with_server,
+  place_one, refusal, retire_bank, set_enabled, student_id_of, suggested, take_test,
+  with_grammar_school,
 }
 
 with scenarios
 
-const right = 1
-const wrong = 0
-
-// A test with these answers needs a teacher, and is suggested for A2 at 48.
-const mixed = [right, wrong, right, wrong, right, wrong]
-
-// These place a student in A1.
-const all_wrong = [wrong; 5]
-
-// The scene is given the admin.
-fn with_school(scene: fn(TestClient)) {
-  with_server(() => {
-    head = school(Plan {
-      skills: [Skill { name: "grammar", minimum: 2 }],
-      classes: ["A1", "A2", "B1"],
-      boundaries: [-0.9, 0.8],
-      max_questions: 6,
-    })
-
-    questions = List.filled_by(40, number => samples.question("grammar", 0, number))
-    expect upload(head, questions).status() == 201
-    scene(head)
-  })
-}
-
-// Begins or resumes a test and makes these choices. Returns the test's id.
-fn take_test(student: TestClient, choices: [Int]) -> Text {
-  var shown = student.post("/me/tests", "")
-  for choice in choices { shown = respond(student, shown, choice) }
-  shown.text_at("id")
-}
-
 // The student leaves after these choices, and staff end the test. Returns its id.
 fn leave_test(staff: TestClient, student: TestClient, choices: [Int]) -> Text {
-  id = take_test(student, choices)
+  id = take_test(student, choices).id
   expect end_test(staff, id).status() == 200
   id
 }
@@ -56,9 +23,9 @@ fn suggested_tests(staff: TestClient) -> List<Text> {
 
 test "a student still waits on their first test when a retake is ended short of its minimum" {
   answered = each(0, 1)
-  with_school(head => {
+  with_grammar_school(head => {
     ann = enrolled(head, "ann")
-    first = take_test(ann, mixed)
+    first = take_test(ann, mixed).id
     retake = leave_test(head, ann, mixed[..answered])
     expect suggested_tests(head) == ["{first} A2 48"]
     expect class_sizes(head) == ["A1 true 0 0", "A2 true 0 1", "B1 true 0 0"]
@@ -71,11 +38,11 @@ test "a student still waits on their first test when a retake is ended short of 
 }
 
 test "a student still waits on their first test when a retake runs out short of its minimum" {
-  with_school(head => {
+  with_grammar_school(head => {
     ann = enrolled(head, "ann")
-    (first, retake) = (take_test(ann, mixed), take_test(ann, []))
+    (first, retake) = (take_test(ann, mixed).id, take_test(ann, []).id)
     retire_bank(head)
-    expect take_test(ann, [right]) == retake
+    expect take_test(ann, [right]).id == retake
     expect head.get("/tests/{retake}").text_at("test.shortfall") == "minimum_not_met"
     expect suggested_tests(head) == ["{first} A2 48"]
     expect place_all(head, [(first, "A2")]).status() == 200
@@ -83,9 +50,9 @@ test "a student still waits on their first test when a retake runs out short of 
 }
 
 test "a student waits on an ended retake that has had its minimum, even after a short one" {
-  with_school(head => {
+  with_grammar_school(head => {
     ann = enrolled(head, "ann")
-    first = take_test(ann, mixed)
+    first = take_test(ann, mixed).id
     retake = leave_test(head, ann, [right, right])
     expect suggested_tests(head) == ["{retake} B1 61"]
     expect refusal(place_all(head, [(first, "A2")])) == "409 not_waiting placements[0]"
@@ -101,9 +68,9 @@ fn classes_of(staff: TestClient, student: Str) -> List<Text> {
 }
 
 test "a test can't be placed while a newer one has a class, but can be canceled" {
-  with_school(head => {
+  with_grammar_school(head => {
     ed = enrolled(head, "ed")
-    (first, retake) = (take_test(ed, mixed), take_test(ed, all_wrong))
+    (first, retake) = (take_test(ed, mixed).id, take_test(ed, all_wrong).id)
     before = head.get("/tests").body
 
     refused = place_one(head, first, "B1")
@@ -122,13 +89,13 @@ test "a test can't be placed while a newer one has a class, but can be canceled"
 }
 
 test "a test can be placed if its retakes are canceled, in progress or without a class" {
-  with_school(head => {
+  with_grammar_school(head => {
     ed = enrolled(head, "ed")
-    (first, retake) = (take_test(ed, mixed), take_test(ed, all_wrong))
+    (first, retake) = (take_test(ed, mixed).id, take_test(ed, all_wrong).id)
     expect cancel_test(head, retake).status() == 200
     expect place_one(head, first, "B1").status() == 200 and classes_of(head, "ed") == ["B1"]
 
-    third = take_test(ed, [])
+    third = take_test(ed, []).id
     expect place_one(head, first, "A2").status() == 200 and classes_of(head, "ed") == ["A2"]
     expect end_test(head, third).status() == 200
     expect place_one(head, first, "A2").status() == 200 and classes_of(head, "ed") == ["A2"]
@@ -136,9 +103,9 @@ test "a test can be placed if its retakes are canceled, in progress or without a
 }
 
 test "a test can't be placed over several newer ones, and the newest with a class is named" {
-  with_school(head => {
+  with_grammar_school(head => {
     ed = enrolled(head, "ed")
-    ids = List.filled_by(3, _ => take_test(ed, all_wrong))
+    ids = List.filled_by(3, _ => take_test(ed, all_wrong).id)
     _ = take_test(ed, mixed)
 
     // A disabled account can be enabled again, and its newest class would then stand.
@@ -152,9 +119,9 @@ test "a test can't be placed over several newer ones, and the newest with a clas
 }
 
 test "when a test and its retake are placed at once, the retake gives the class" {
-  with_school(head => {
+  with_grammar_school(head => {
     (tom, ed) = (enrolled(head, "tom", "teacher"), enrolled(head, "ed"))
-    (staff, ids) = ([head, tom], [take_test(ed, mixed), take_test(ed, mixed)])
+    (staff, ids) = ([head, tom], [take_test(ed, mixed).id, take_test(ed, mixed).id])
     replies = simulate(only: [], () => {
       tasks.map_index(2, i => place_one(staff[i], ids[i], if i == 0 { "B1" } else { "A1" }))
     })

@@ -6,7 +6,7 @@ import server/scenarios { Reply, TestClient, anonymous, as_user }
 import ./main
 import ./plan { Plan }
 import ./question { Question }
-import ./samples
+import ./samples { right, wrong }
 import ./standing { Placement }
 
 // Setting up a school
@@ -49,6 +49,16 @@ pub fn stocked_school(per_skill: Int = 50, plan: Plan = samples.plan()) -> TestC
   head
 }
 
+// Runs a school whose bank has forty grammar questions, all rated 0. The scene is given the admin.
+pub fn with_grammar_school(plan: Plan = samples.grammar_plan(), scene: fn(TestClient)) {
+  with_server(() => {
+    head = school(plan)
+    questions = List.filled_by(40, number => samples.question("grammar", 0, number))
+    expect upload(head, questions).status() == 201
+    scene(head)
+  })
+}
+
 // What students do
 
 // Answers the question that `shown` has.
@@ -57,7 +67,19 @@ pub fn respond(student: TestClient, shown: Reply, choice: Int) -> Reply {
   student.post("/me/tests/{shown.text_at("id")}/answers", body.finish())
 }
 
+// `prompts` are those that were answered, and `last` is what the student then saw.
 pub data Sitting { id: Text, prompts: List<Text>, last: Reply }
+
+// Begins or resumes a test, and makes these choices.
+pub fn take_test(student: TestClient, choices: [Int]) -> Sitting {
+  var shown = student.post("/me/tests", ""), prompts = List<Text>()
+  for choice in choices {
+    prompts.push(shown.text_at("question.prompt"))
+    shown = respond(student, shown, choice)
+  }
+
+  Sitting { id: shown.text_at("id"), prompts, last: shown }
+}
 
 // Takes a test to its end, as a student who knows exactly the questions that are below `level`.
 pub fn sit(student: TestClient, level: F64) -> Sitting {
@@ -65,7 +87,7 @@ pub fn sit(student: TestClient, level: F64) -> Sitting {
   while shown.text_at("status") == "in_progress" {
     prompt = shown.text_at("question.prompt")
     difficulty = prompt.cut(' ').0.to_float() else panic("a sample's prompt begins with a number")
-    shown = respond(student, shown, if difficulty < level { 1 } else { 0 })
+    shown = respond(student, shown, if difficulty < level { right } else { wrong })
     prompts.push(prompt)
   }
 

@@ -1,5 +1,6 @@
-// Compares the lists with a slow model, which is written from the ticket's words alone.
-import ./plan { Name, Plan, Skill }
+// Compares the lists with a slow model, which is written from "Where a student stands" in
+// README.md, and shares no code with them.
+import ./plan { Name, Plan }
 import ./samples
 import ./state as states
 
@@ -32,9 +33,8 @@ fn at_hour(hour: Pick) -> Moment { Moment.epoch() + 1h * hour }
 fn short_plan(is_swapped: Bool) -> Plan {
   classes: List<Name> = if is_swapped { ["z", "b", "a"] } else { ["a", "b", "c"] }
   Plan {
-    skills: [Skill { name: "grammar", minimum: 2 }],
+    ..samples.grammar_plan(),
     classes,
-    boundaries: [-0.9, 0.8],
     max_questions: if is_swapped { 3 } else { 2 },
     confidence_percent: if is_swapped { 90 } else { 70 },
   }
