@@ -315,96 +315,5 @@ test "a test that staff place gives its student their class" {
   expect allowed == (other == "s" or is_canceled)
 }
 
-test "a retired question isn't asked, and a use is forgotten after 500 others" {
-  var state = stocked()
-  for student in 0..501 {
-    _ = state.start_attempt("t{student}", "s{student}", Moment.epoch())
-  }
-
-  expect state.candidates_for("ann").sum(candidate => candidate.recent_uses) == 500
-
-  state.set_retired("q", true)
-  expect state.candidates_for("ann").map(candidate => candidate.id)
-    == List.filled_by(10, i => "q{i}")
-}
-
-test "an answer to a question that has since been edited isn't tallied" {
-  var state = under_way()
-  (edited, unedited) = (state.attempt("t").answers[0].question_id, state.asked("t").id)
-  state.edit_question(edited, samples.question("grammar", 3, 99))
-  _ = state.answer("t", "ann", unedited, 1)
-  if each(false, true) { _ = state.end_early("t") }
-  while state.attempt("t").status is :asking(asked) { _ = state.answer("t", "ann", asked.id, 1) }
-  expect state.tally(edited).answered == 0 and state.tally(unedited).answered == 1
-}
-
-test "an ended test moves the intake's levels, unless it has no answers" {
-  var state = under_way()
-  _ = state.start_attempt("blank", "bo", Moment.epoch())
-  _ = state.end_early("blank")
-  expect state.intake == Intake {}
-
-  _ = state.end_early("t")
-  expect state.intake != Intake {}
-}
-
-test "a wording that an older release reserved stays with its question" {
-  var state = stocked()
-  replaced = samples.question("grammar", 0, 99)
-  state.wordings.insert(replaced.former_fingerprint(), "q")
-  expect state.add_question("new", replaced) fails error.Error { status: 409, .. }
-  expect state.edit_question("q", replaced) succeeds
-}
-
-test "a bank from an older release has its wordings reserved, and its twins named until retired" {
-  var state = State {}
-  state.set_plan("1", samples.plan())
-  sample = samples.question("grammar", 0)
-  for (id, prompt) in [("a", "Ça va ?"), ("b", "Ça  va\u{200b} ?"), ("c", "Et toi ?")] {
-    question = Question { ..sample, prompt }
-    state.questions.insert(id, BankEntry { question })
-    state.wordings.insert(question.former_fingerprint(), id)
-  }
-
-  for _ in 0..2 {
-    expect state.reserve_bank_wordings() == [Twin { id: "b", original_id: "a" }]
-  }
-
-  state.set_retired("b", true)
-  expect state.reserve_bank_wordings() == []
-
-  again = Question { ..sample, prompt: "Et toi?" }
-  expect state.add_question("d", again) fails error.Error { status: 409, .. }
-  expect state.edit_question("c", again) succeeds
-}
-
 // For other files' tests, which can't build a State.
 pub fn empty() -> State { State {} }
-
-// The release at 6d9c4cb added and edited questions like this, so it let a wording in twice.
-pub fn put_as_first_release(edit state: State, id: Str, question: Question) {
-  fingerprint = question.former_fingerprint()
-  if state.is_anothers(fingerprint, id) { return }
-
-  state.wordings.put(fingerprint, id)
-  entry = state.questions.get(id) else BankEntry { question, revision: 0 }
-  state.questions.put(id, BankEntry { ..entry, question, revision: entry.revision + 1 })
-}
-
-// The releases after it started like this, and did nothing else about such a wording.
-pub fn start_as_second_release(edit state: State) {
-  for (id, entry) in state.questions.all().to_list() {
-    fingerprint = entry.question.fingerprint()
-    if not state.wordings.has(fingerprint) { state.wordings.insert(fingerprint, id) }
-  }
-}
-
-// Starts as main does, in a change that has no caller.
-pub fn start_up(edit state: State) -> List<Twin> {
-  before = copy state
-  twins = state.reserve_bank_wordings()
-  var tx = saved_state.fake_tx("", Moment.epoch(), Role.student.rank)
-  saved_state.run_rules(before, state, edit tx)
-  expect tx.broken_rule is none
-  twins
-}

@@ -1,10 +1,36 @@
 // A bank from an older release may have what's now refused, such as several copies of one question.
-import error
 import json
-import ./plan { Level, Logits, Name, Plan, Skill }
-import ./question { Prompt, Question }
+import ./plan { Level, Skill }
+import ./question { Prompt }
 import ./samples
-import ./state as states { put_as_first_release, start_as_second_release, start_up, State, Twin }
+
+// The release at 6d9c4cb added and edited questions like this, so it let a wording in twice.
+fn put_as_first_release(edit state: State, id: Str, question: Question) {
+  fingerprint = question.former_fingerprint()
+  if state.is_anothers(fingerprint, id) { return }
+
+  state.wordings.put(fingerprint, id)
+  entry = state.questions.get(id) else BankEntry { question, revision: 0 }
+  state.questions.put(id, BankEntry { ..entry, question, revision: entry.revision + 1 })
+}
+
+// The releases after it started like this, and did nothing else about such a wording.
+fn start_as_second_release(edit state: State) {
+  for (id, entry) in state.questions.all().to_list() {
+    fingerprint = entry.question.fingerprint()
+    if not state.wordings.has(fingerprint) { state.wordings.insert(fingerprint, id) }
+  }
+}
+
+// Starts as main does, in a change that has no caller.
+fn start_up(edit state: State) -> List<Twin> {
+  before = copy state
+  twins = state.reserve_bank_wordings()
+  var tx = saved_state.fake_tx("", Moment.epoch(), Role.student.rank)
+  saved_state.run_rules(before, state, edit tx)
+  expect tx.broken_rule is none
+  twins
+}
 
 fn worded(prompt: Prompt, difficulty: Level = 0, skill: Name = "grammar") -> Question {
   Question { ..samples.question(skill, difficulty), prompt }
@@ -16,7 +42,7 @@ fn one_question_plan() -> Plan {
 
 // Under the first release, the bank has "a" and its copy "b", which is the one that's asked.
 fn with_copies() -> State {
-  var state = states.empty()
+  var state = State {}
   state.set_plan("1", one_question_plan())
   put_as_first_release(edit state, "a", worded("She ___ here.", 3))
   put_as_first_release(edit state, "b", worded("She ___ here .", 0))
@@ -44,6 +70,36 @@ fn sit(edit state: State, student: Str) -> List<Text>? {
   }
 
   ids
+}
+
+test "a wording that an older release reserved stays with its question" {
+  var state = stocked()
+  replaced = samples.question("grammar", 0, 99)
+  state.wordings.insert(replaced.former_fingerprint(), "q")
+  expect state.add_question("new", replaced) fails error.Error { status: 409, .. }
+  expect state.edit_question("q", replaced) succeeds
+}
+
+test "a bank from an older release has its wordings reserved, and its twins named until retired" {
+  var state = State {}
+  state.set_plan("1", samples.plan())
+  sample = samples.question("grammar", 0)
+  for (id, prompt) in [("a", "Ça va ?"), ("b", "Ça  va\u{200b} ?"), ("c", "Et toi ?")] {
+    question = Question { ..sample, prompt }
+    state.questions.insert(id, BankEntry { question })
+    state.wordings.insert(question.former_fingerprint(), id)
+  }
+
+  for _ in 0..2 {
+    expect state.reserve_bank_wordings() == [Twin { id: "b", original_id: "a" }]
+  }
+
+  state.set_retired("b", true)
+  expect state.reserve_bank_wordings() == []
+
+  again = Question { ..sample, prompt: "Et toi?" }
+  expect state.add_question("d", again) fails error.Error { status: 409, .. }
+  expect state.edit_question("c", again) succeeds
 }
 
 test "whoever met a copy, before or after the upgrade, isn't asked the other" {
@@ -108,7 +164,7 @@ test "a test doesn't begin if it would take two copies to reach the minimums" {
 }
 
 test "a test doesn't begin if one skill could use up a question that another needs" {
-  var state = states.empty()
+  var state = State {}
   skills = [Skill { name: "reading", minimum: 1 }, Skill { name: "grammar", minimum: 1 }]
   state.set_plan("1", Plan { ..samples.plan(), skills })
   put_as_first_release(edit state, "a", worded("She ___ here."))
@@ -126,7 +182,7 @@ test "a test doesn't begin if one skill could use up a question that another nee
 }
 
 test "a question that was saved with a control character still works, and can be corrected" {
-  var state = states.empty()
+  var state = State {}
   state.set_plan("1", one_question_plan())
   saved = Question { ..worded("She ___ here."), choices: ["lives", "lives\u{1}"] }
   put_as_first_release(edit state, "a", json.decode<Question>(json.encode(saved)))
@@ -256,7 +312,7 @@ test "whatever older releases left, nobody meets a question twice or is kept fro
   second: Steps?,
   current: Steps,
 ) {
-  var school = School { state: states.empty() }
+  var school = School { state: State {} }
   school.state.set_plan("1", Plan { ..one_question_plan(), max_questions: 2 })
   school.run(:first, bank.map(wording => Step.add(wording)) + first)
   if second is some(steps) { school.run(:second, steps) }
