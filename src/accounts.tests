@@ -1,5 +1,9 @@
 import server/scenarios { anonymous }
-import ./scenes { enrolled, logged_in, set_enabled, try_enrolling, with_server }
+import ./samples { right }
+import ./scenes {
+  enrolled, logged_in, set_enabled, student_id_of, take_test, try_enrolling, with_grammar_school,
+  with_server,
+}
 
 fn login_status(name: Str, password: Str) -> Int {
   anonymous()
@@ -48,5 +52,23 @@ test "a teacher who has left is shut out, and can't do that to the admin" with s
     expect tom.get("/people").status() == 401 and login_status("tom", "tom password") == 403
     set_enabled(head, tom_id, true)
     expect logged_in("tom").get("/people").status() == 200
+  })
+}
+
+test "signing out or a reset password ends a student's session, and not their test" with scenarios {
+  with_grammar_school(head => {
+    (tom, ann) = (enrolled(head, "tom", "teacher"), enrolled(head, "ann"))
+    left = take_test(ann, [right])
+    expect ann.post("/logout", "").status() == 204 and ann.post("/me/tests", "").status() == 401
+
+    returned = logged_in("ann")
+    resumed = returned.post("/me/tests", "")
+    expect resumed.status() == 200 and resumed.body == left.last.body
+
+    reset = tom.put("/people/{student_id_of(tom, left.id)}/password", `{"password":"start again"}`)
+    expect reset.status() == 204 and returned.post("/me/tests", "").status() == 401
+
+    after_reset = logged_in("ann", "start again").post("/me/tests", "")
+    expect after_reset.status() == 200 and after_reset.body == left.last.body
   })
 }

@@ -88,6 +88,18 @@ test "a test can't be placed while a newer one has a class, but can be canceled"
   })
 }
 
+test "a retake's class replaces one that staff gave, which they then can't give again" {
+  with_grammar_school(head => {
+    ed = enrolled(head, "ed")
+    first = take_test(ed, mixed).id
+    expect place_one(head, first, "B1").status() == 200
+
+    _ = take_test(ed, all_wrong)
+    expect classes_of(head, "ed") == ["A1"] and close_calls(head) == []
+    expect refusal(place_one(head, first, "B1")) == "409 newer_test_placed"
+  })
+}
+
 test "a test can be placed if its retakes are canceled, in progress or without a class" {
   with_grammar_school(head => {
     ed = enrolled(head, "ed")

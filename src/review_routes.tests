@@ -1,9 +1,9 @@
 import server/scenarios { Reply, TestClient, kill, start, wait }
-import ./plan { Plan }
-import ./samples
+import ./plan { Margin, Plan }
+import ./samples { all_wrong, mixed }
 import ./scenes {
-  cancel_test, close_calls, enrolled, lines, logged_in, place_one, respond, school, set_retirement,
-  sit, stocked_school, with_server,
+  cancel_test, close_calls, enrolled, lines, logged_in, place_one, refusal, respond, school,
+  set_retirement, sit, stocked_school, take_test, with_grammar_school, with_server,
 }
 
 test "close calls are listed, waiting students first, until a teacher decides them" with scenarios {
@@ -135,5 +135,51 @@ test "a canceled test's unanswered question isn't shown again" with scenarios {
     expect respond(ann, shown, 1).text_at("error") == "test_ended"
     expect place_one(head, shown.text_at("id"), "A").text_at("error") == "test_canceled"
     expect not sit(ann, 0.0).prompts.has(shown.text_at("question.prompt"))
+  })
+}
+
+test "a test or a person that doesn't exist gets 404" with scenarios {
+  with_grammar_school(head => {
+    for reply in [
+      head.get("/tests/made-up"),
+      place_one(head, "made-up", "A1"),
+      cancel_test(head, "made-up"),
+      head.get("/people/made-up/tests"),
+    ] {
+      expect refusal(reply) == "404 not_found"
+    }
+  })
+}
+
+test "a placement is a close call if it's strictly within the margin that its test began under"
+    with scenarios {
+  (close_margin, is_close): (Margin, Bool) = each((1.57, false), (1.58, true))
+  with_grammar_school(Plan { ..samples.grammar_plan(), close_margin }, head => {
+    id = take_test(enrolled(head, "ann"), all_wrong).id
+    for _ in 0..2 {
+      expect lines(head.get("/tests"), ["class", "level", "is_close_call"])
+        == ["A1 -2.47 {is_close}"]
+      expect close_calls(head).has(id) == is_close
+      _ = school(Plan { ..samples.grammar_plan(), close_margin: 0 })
+    }
+  })
+}
+
+test "a test keeps only its latest ruling, and can be canceled only once" with scenarios {
+  with_grammar_school(head => {
+    tom = enrolled(head, "tom", "teacher")
+    id = take_test(enrolled(head, "ann"), mixed).id
+    people = lines(head.get("/people"), ["id"])
+    (head_id, tom_id) = (people[0], people[1])
+    fields = ["status", "class", "ruling.teacher_id", "ruling.note"]
+
+    expect place_one(head, id, "B1", "we talked").status() == 200
+    expect lines(head.get("/tests"), fields) == ["placed B1 {head_id} we talked"]
+    expect place_one(tom, id, "A2").text_at("ruling.note") == ""
+    expect lines(head.get("/tests"), fields) == ["placed A2 {tom_id} "]
+
+    expect cancel_test(head, id, "ill").status() == 200
+    expect refusal(cancel_test(head, id)) == "409 test_canceled"
+    expect lines(head.get("/tests"), fields) == ["canceled null {head_id} ill"]
   })
 }

@@ -15,9 +15,10 @@ pub fn with_server(scene: fn()) {
   scenarios.run(main.main, settings: ["ADMIN_NAME=head", "ADMIN_PASSWORD=head password"], scene)
 }
 
-pub fn logged_in(name: Str) -> TestClient {
-  as_user(name)
-    .with_login(anonymous().post("/login", "name={name}&password={name}+password", :form))
+// Unless it has been changed, Ann's password is "ann password".
+pub fn logged_in(name: Str, password: Text? = none) -> TestClient {
+  form = "name={name}&password={(password else "{name} password").replace(" ", "+")}"
+  as_user(name).with_login(anonymous().post("/login", form, :form))
 }
 
 pub fn try_enrolling(staff: TestClient, name: Str, role: Str) -> Reply {
@@ -119,6 +120,10 @@ pub fn place_all(staff: TestClient, entries: [(Text, Text)], note: Str = "Januar
 pub fn set_enabled(staff: TestClient, person_id: Str, is_enabled: Bool) {
   body = json.object().put("is_enabled", is_enabled).finish()
   expect staff.put("/people/{person_id}/access", body).status() == 204
+}
+
+pub fn correct(staff: TestClient, question_id: Str, question: Question) -> Reply {
+  staff.put("/questions/{question_id}", json.encode(question))
 }
 
 pub fn set_retirement(staff: TestClient, question_id: Str, is_retired: Bool) {

@@ -4,7 +4,7 @@ import server/scenarios { Reply, TestClient }
 import ./plan { Name, Plan, Skill }
 import ./question { Choice, Prompt, Question }
 import ./samples
-import ./scenes { refusal, school, upload, with_server }
+import ./scenes { correct, refusal, school, upload, with_server }
 import ./state as states
 
 with scenarios
@@ -19,7 +19,7 @@ fn offer_everywhere(staff: TestClient, other: Str, original: Str = "un café") -
   skills = names.map(name => Skill { name, minimum: 1 })
   [
     upload(staff, [Question { ..question, prompt: "another" }]),
-    staff.put("/questions/{id}", json.encode(question)),
+    correct(staff, id, question),
     staff.put("/plan", json.encode(Plan { ..samples.plan(), classes: names })),
     staff.put("/plan", json.encode(Plan { ..samples.plan(), skills })),
   ]
@@ -94,7 +94,7 @@ test "a question's prompt and skill have no control character, apart from white 
     prompt: Prompt = "She ___ there.\u{7f}"
     for question in [Question { ..sample, prompt }, Question { ..sample, skill: "grammar\u{1}" }] {
       expect refusal(upload(head, [question])) == "400 control_character questions[0]"
-      corrected = head.put("/questions/{added.text_at("ids.0")}", json.encode(question))
+      corrected = correct(head, added.text_at("ids.0"), question)
       expect refusal(corrected) == "400 control_character"
     }
   })

@@ -2,7 +2,7 @@ import json
 import server/scenarios
 import ./plan { Plan }
 import ./samples
-import ./scenes { enrolled, respond, school, sit, stocked_school, upload, with_server }
+import ./scenes { correct, enrolled, respond, school, sit, stocked_school, upload, with_server }
 import ./question { Question }
 
 test "students receive a class, or are marked for a teacher" with scenarios {
@@ -60,8 +60,7 @@ test "a test in progress resumes as it was, whatever staff have changed" with sc
     ann = enrolled(head, "ann")
     shown = ann.post("/me/tests", "")
     rewritten = Question { ..samples.question("reading", 0), prompt: "other", choices: ["x", "y"] }
-    expect head.put("/questions/{shown.text_at("question.id")}", json.encode(rewritten)).status()
-      == 200
+    expect correct(head, shown.text_at("question.id"), rewritten).status() == 200
     _ = school(Plan { ..samples.plan(), classes: ["X", "Y", "Z"] })
 
     resumed = ann.post("/me/tests", "")
