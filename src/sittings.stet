@@ -126,7 +126,10 @@ pub fn State.place(edit self, id: Str, class_name: Str, ruling: Ruling) -> Attem
 
   var attempt = error.found(@attempts.get(id))
   attempt.place(class_name, ruling)
-  if @last_placed_after(attempt.student, id) is some(newer) {
+
+  // Unlike the lists, this covers disabled students. Their account can be enabled again, and the
+  // newer class would then stand in place of this one.
+  if standing.newest_with_class(self, Scope.everyone(), attempt.student, id) is some(newer) {
     // `any_text` is safe here, since the service made the id.
     message = error.any_text("the student has their class from a newer test, {newer}")
     fail error.conflict(message, code: "newer_test_placed")
@@ -134,33 +137,6 @@ pub fn State.place(edit self, id: Str, class_name: Str, ruling: Ruling) -> Attem
 
   @attempts.put(id, attempt)
   attempt
-}
-
-// Of the student's tests that are newer than `id`, returns the newest that has a class.
-fn State.last_placed_after(self, student: Str, id: Str) -> Text? {
-  claim if result is none {
-    every newer: Text {
-      if newer > id and @attempts.row(newer) is some(other) and other.student == student {
-        other.status.class() is none
-      }
-    }
-  }
-
-  rows = @attempts.all_with_key(it => it.student, student).after(id)
-  prove every newer: Text {
-    if newer > id and @attempts.row(newer) is some(other) and other.student == student {
-      rows.plan.rows.get(newer) == other
-    }
-  }
-
-  retakes = rows.keys()
-  prove every newer: Text {
-    if newer > id and @attempts.row(newer) is some(other) and other.student == student {
-      retakes.has(newer)
-    }
-  }
-
-  retakes.last_where(newer => @attempts.read(newer, it => it.status.class() is not none) == true)
 }
 
 pub fn State.cancel(edit self, id: Str, ruling: Ruling) -> Attempt {

@@ -17,6 +17,9 @@ pub fn Scope.of(people: members.Members, since: Moment? = none) -> Scope {
   Scope { disabled: Set.of(disabled), since }
 }
 
+// Leaves out no account and no intake.
+pub fn Scope.everyone() -> Scope { Scope { disabled: Set(), since: none } }
+
 fn Scope.counts(self, attempt: Attempt) -> Bool {
   if attempt.status is :asking(_) | :canceled(_) { return false }
   if @since is some(moment) and attempt.started < moment { return false }
@@ -32,9 +35,17 @@ fn Scope.counts_as_complete(self, attempt: Attempt) -> Bool {
   @counts(attempt) and (attempt.status.class() is not none or attempt.awaits_placement())
 }
 
-// Ids are in the order that the tests began. This returns the first match, so asking it of each of
-// a student's tests that match takes one pass over them, however many retakes there are.
-fn newer_test(state: State, student: Str, id: Str, matches: pure fn(Attempt) -> Bool) -> Text? {
+// Which match a search returns, if there are several.
+type Match = oldest | newest
+
+// Searches the student's tests that began after `id`. Ids are in the order that the tests began.
+fn newer_test(
+  state: State,
+  student: Str,
+  id: Str,
+  which: Match,
+  matches: pure fn(Attempt) -> Bool,
+) -> Text? {
   claim if result is some(found) {
     found > id
       and state.attempts.row(found) is some(other)
@@ -50,13 +61,14 @@ fn newer_test(state: State, student: Str, id: Str, matches: pure fn(Attempt) -> 
     }
   }
 
-  rows = state.attempts.all_with_key(it => it.student, student).after(id)
+  retakes = state.attempts.all_with_key(it => it.student, student).after(id)
   prove every newer: Text {
     if newer > id and state.attempts.row(newer) is some(other) and other.student == student {
-      rows.plan.rows.get(newer) == other
+      retakes.plan.rows.get(newer) == other
     }
   }
 
+  rows = if which == :newest { retakes.reversed() } else { retakes }
   for row in rows {
     invariant every newer: Text {
       if newer > id
@@ -73,10 +85,16 @@ fn newer_test(state: State, student: Str, id: Str, matches: pure fn(Attempt) -> 
   none
 }
 
+// Returns the test that gives the student their class, if they have one and it's newer than
+// `after`.
+pub fn newest_with_class(state: State, scope: Scope, student: Str, after: Str = "") -> Text? {
+  newer_test(state, student, after, :newest, it => scope.counts_as_placed(it))
+}
+
 fn is_waiting_on(state: State, scope: Scope, id: Str, attempt: Attempt) -> Bool {
   attempt.status is :needs_teacher(_)
     and scope.counts(attempt)
-    and newer_test(state, attempt.student, id, newer => scope.counts_as_complete(newer)) is none
+    and newer_test(state, attempt.student, id, :oldest, it => scope.counts_as_complete(it)) is none
 }
 
 spec fn is_in_scope(scope: Scope, attempt: Attempt) -> Bool {
@@ -106,21 +124,16 @@ fn class_given_by(state: State, scope: Scope, id: Str, attempt: Attempt) -> Text
   claim if result is not none { result == attempt.class_name() }
 
   if not scope.counts_as_placed(attempt) { return none }
-  if newer_test(state, attempt.student, id, it => scope.counts_as_placed(it)) is not none {
-    return none
-  }
 
-  attempt.class_name()
+  // The lists ask this of every test. Any newer class settles it, and stopping at the oldest keeps
+  // that to one pass over a student's tests, however many retakes there are.
+  newer = newer_test(state, attempt.student, id, :oldest, it => scope.counts_as_placed(it))
+  if newer is none { attempt.class_name() } else { none }
 }
 
 fn current_class(state: State, scope: Scope, student: Str) -> Text? {
-  for row in state.attempts.all_with_key(it => it.student, student).reversed() {
-    if row.read(attempt => scope.counts_as_placed(attempt)) {
-      return row.read(attempt => attempt.class_name())
-    }
-  }
-
-  none
+  id = try newest_with_class(state, scope, student)
+  try state.attempts.read(id, attempt => attempt.class_name())
 }
 
 pub data Suggestion {
@@ -132,7 +145,8 @@ pub data Suggestion {
 }
 
 fn suggestion_for(state: State, scope: Scope, id: Str, attempt: Attempt) -> Suggestion? {
-  // A test loses its suggestion only to a newer one that has a class, or could be given one.
+  // A test that's short of a minimum is never suggested. Any other loses its suggestion only to a
+  // newer one that has a class, or could be given one.
   claim (result is not none)
     == (could_be_placed(scope, attempt) and every newer: Text {
       if newer > id
@@ -141,13 +155,6 @@ fn suggestion_for(state: State, scope: Scope, id: Str, attempt: Attempt) -> Sugg
         not gives_class(scope, other) and not could_be_placed(scope, other)
       }
     })
-
-  // A test that staff ended too early to be placed is never suggested.
-  claim if result is not none and attempt.status is :needs_teacher(:ended_by_staff) {
-    every skill in attempt.plan.skills {
-      attempt.answers.count(answer => answer.skill == skill.name) >= skill.minimum
-    }
-  }
 
   if not attempt.awaits_placement() or not is_waiting_on(state, scope, id, attempt) { return none }
 

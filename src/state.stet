@@ -12,6 +12,7 @@ import ./plan { Logits, Name, Plan }
 import ./question { Question }
 import ./selection { Candidate }
 import ./spelling
+import ./standing { Scope }
 import ./student_replies as replies { NewAnswer, StudentView }
 
 pub type State {
