@@ -6,8 +6,8 @@ import ./ability { Percent }
 import ./attempt { Note, Ruling }
 import ./paging { Page, Wanted }
 import ./review_routes { Summary, summaries }
-import ./standing { ClassSize, Placement, Scope }
-import ./state { database }
+import ./standing { ClassSize, Scope }
+import ./state { database, Placement }
 
 pub fn add_routes(edit router: http.Router<Text>) {
   router.read("GET /suggestions", list_suggestions)
@@ -92,7 +92,7 @@ data Placed is Json { placed: Int }
 fn place_together(caller: Staff<Text>, request: Request, batch: Batch) -> Response {
   database.write(request, caller, (state, tx) => {
     ruling = Ruling { teacher_id: tx.user_id, at: tx.now, note: batch.note }
-    standing.place_together(edit state, Scope.of(tx.members), batch.placements, ruling)
+    state.place_together(Scope.of(tx.members), batch.placements, ruling)
     http.json_of(200, Placed { placed: batch.placements.size })
   })
 }

@@ -9,7 +9,7 @@ import ./scenes {
   cancel_test, enrolled, logged_in, place_one, respond, sit, stocked_school, upload, with_server,
 }
 import ./plan { Plan }
-import ./standing { Placement }
+import ./state { Placement }
 
 test "of several requests at once, one begins the test and one answers its question"
     with scenarios {

@@ -7,7 +7,7 @@ import ./main
 import ./plan { Plan }
 import ./question { Question }
 import ./samples { right, wrong }
-import ./standing { Placement }
+import ./state { Placement }
 
 // Setting up a school
 

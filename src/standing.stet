@@ -1,11 +1,10 @@
 // Where each student stands: the class that they have, and the test on which they wait for one.
 // It's worked out from the tests at each request, so it can't fall out of step with them.
-import error
 import json { Json }
 import server/members
 import server/store
 import ./ability { Percent }
-import ./attempt { Attempt, Ruling }
+import ./attempt { Attempt }
 import ./paging { Page, Wanted }
 import ./state { State }
 
@@ -91,7 +90,7 @@ pub fn newest_with_class(state: State, scope: Scope, student: Str, after: Str = 
   newer_test(state, student, after, :newest, it => scope.counts_as_placed(it))
 }
 
-fn is_waiting_on(state: State, scope: Scope, id: Str, attempt: Attempt) -> Bool {
+pub fn is_waiting_on(state: State, scope: Scope, id: Str, attempt: Attempt) -> Bool {
   attempt.status is :needs_teacher(_)
     and scope.counts(attempt)
     and newer_test(state, attempt.student, id, :oldest, it => scope.counts_as_complete(it)) is none
@@ -227,50 +226,4 @@ pub fn class_sizes(state: State, scope: Scope) -> List<ClassSize> {
     students: students.get(class) else 0,
     suggested: suggested.get(class) else 0,
   })
-}
-
-pub data Placement is Json { test_id: Text, class: Text }
-
-// Call this in one change. If it fails, that's what undoes the entries before the refused one.
-pub fn place_together(edit state: State, scope: Scope, placements: [Placement], ruling: Ruling) {
-  claim keeps_classes(old state, state)
-  claim if succeeds {
-    every placement in placements { is_ruled(state, placement, ruling) }
-  }
-
-  for index, placement in placements {
-    invariant keeps_classes(old state, state)
-    invariant every done in placements[..index] { is_ruled(state, done, ruling) }
-
-    place_waiting(edit state, scope, placement, ruling) catch e {
-      fail error.with_field(e, "placements[{index}]")
-    }
-  }
-}
-
-// No test that had a class has changed in any way.
-spec fn keeps_classes(before: State, after: State) -> Bool {
-  every id: Text {
-    if before.attempts.row(id) is some(was)
-        and was.status is :placed(_) | :placed_by_teacher(_, _) {
-      after.attempts.row(id) == was
-    }
-  }
-}
-
-spec fn is_ruled(state: State, placement: Placement, ruling: Ruling) -> Bool {
-  state.attempts.row(placement.test_id) is some(attempt)
-    and attempt.status is :placed_by_teacher(class, given)
-    and attempt.plan.classes.get(class) == placement.class
-    and given == ruling
-}
-
-// A test that an earlier entry placed is no longer waiting, so this also refuses a repeat.
-fn place_waiting(edit state: State, scope: Scope, placement: Placement, ruling: Ruling) {
-  attempt = error.found(state.attempts.get(placement.test_id))
-  if not is_waiting_on(state, scope, placement.test_id, attempt) {
-    fail error.conflict("its student isn't waiting on this test", code: "not_waiting")
-  }
-
-  _ = state.place(placement.test_id, placement.class, ruling)
 }

@@ -1,8 +1,10 @@
 // Compares the lists with a slow model, which is written from "Where a student stands" in
 // README.md, and shares no code with them.
+import error
+import ./attempt { Ruling }
 import ./plan { Name, Plan }
 import ./samples
-import ./state as states
+import ./state as states { Placement }
 
 type Student = ann | bo | cy
 type Class = a | b | c | z
@@ -214,7 +216,7 @@ fn School.check_placing(edit self, entries: [Entry]) {
     entries.map(entry => Placement { test_id: @test_id(entry.back), class: entry.class.name })
   var draft = copy @state
   scope = Scope { disabled: @disabled, since: none }
-  place_together(edit draft, scope, placements, ruling("together")) catch e {
+  draft.place_together(scope, placements, ruling("together")) catch e {
     code = if e.status == 404 { "not_found" } else { "{e.code}" }  // The server adds that code.
     expect @expected_refusal(placements) == "{code} {error.field_of(e)}"
     return

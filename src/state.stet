@@ -1,7 +1,8 @@
 // The stored data, and the rules that every change to it has to follow.
-part bank, copies, privacy, sittings
+part bank, close_calls, copies, decisions, privacy, sittings
 
 import error
+import json { Json }
 import server/saved_state { Tx }
 import server/store
 import ./ability { Intake }
@@ -30,6 +31,22 @@ pub type State {
 }
 
 pub State is store.Tables
+
+pub data AttemptIndexes {
+  student: store.Index<Text>,
+  in_progress: store.Index<Text>,
+  close_call: store.Index<Int>,  // 0 if the student is waiting for a class, and otherwise 1
+}
+
+pub AttemptIndexes is store.Indexes<Text, Attempt> {
+  fn add_keys(edit self, _id: Text, attempt: Attempt) {
+    @student.add(attempt.student)
+    if attempt.status is :asking(_) { @in_progress.add_unique(attempt.student) }
+    if attempt.is_close_call() {
+      @close_call.add(if attempt.status is :placed(_) { 1 } else { 0 })
+    }
+  }
+}
 
 pub const database = saved_state.Database<State>.new()
 
