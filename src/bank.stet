@@ -12,22 +12,16 @@ pub fn State.add_question(edit self, id: Str, take question: Question) {
     fail error.conflict("the bank holds {max_bank_size} questions at most", code: "bank_full")
   }
 
-  spelling.check_no_controls(question.texts(), "question")
-  @check_skill(question.skill)
-  spelling.check_distinct(question.choices, "choices")
-  @reserve_wording(id, question)
+  @admit(id, question, replaced: none)
   @questions.insert(id, BankEntry { question })
 }
 
 // An edited question keeps its id, so those who met it before the edit don't meet it again.
 pub fn State.edit_question(edit self, id: Str, take question: Question) {
   entry = error.found(@questions.get(id))
-  spelling.check_no_controls(question.texts(), "question")
+  @admit(id, question, replaced: entry.question)
   if question == entry.question { return }
-  if question.skill != entry.question.skill { @check_skill(question.skill) }
 
-  spelling.check_distinct(question.choices, "choices")
-  @reserve_wording(id, question)
   @questions.put(id, BankEntry { ..entry, question, revision: entry.revision + 1 })
   @tallies.remove(id)
 }
@@ -53,6 +47,17 @@ fn State.tally_answers(edit self, attempt: Attempt) {
     tally.add(answer.outcome.is_right, belief.chance_from_others(answer.outcome))
     @tallies.put(answer.question_id, tally)
   }
+}
+
+// Checks a new or corrected question, and reserves its wording. A correction may keep a skill that
+// has left the plan, and one that changes nothing is refused only for a control character.
+fn State.admit(edit self, id: Str, question: Question, replaced: read Question?) {
+  spelling.check_no_controls(question.texts(), "question")
+  if replaced == question { return }
+  if replaced?.skill != question.skill { @check_skill(question.skill) }
+
+  spelling.check_distinct(question.choices, "choices")
+  @reserve_wording(id, question)
 }
 
 fn State.check_skill(self, name: Str) {

@@ -1,15 +1,18 @@
 // An older release told wordings apart by their spacing, so its bank may have a question twice.
 // Such copies are found as the server starts, and from then on they're met as one question.
+// `reserve_wording` in bank.stet is what keeps new ones out.
 part of state
 
 // Returns the id that a question is met under, which is the same for all of its copies.
 fn State.original(self, id: Str) -> Text { @originals.get(id) else id }
 
-pub data Twin { id: Text, original_id: Text }
+// A question that's in use, and whose wording is reserved for another.
+pub data ExtraCopy { id: Text, original_id: Text }
 
-// Reserves the wordings that were saved under their former fingerprints alone, and joins the
-// questions that share one. Returns the extra copies that are in use.
-pub fn State.reserve_bank_wordings(edit self) -> List<Twin> {
+// Makes the questions that share a wording into one, so that whoever has met any of them has met
+// them all. It finds them by reserving each wording, which an older release saved only under its
+// former fingerprint. Returns the extra copies, for staff to retire.
+pub fn State.join_copies(edit self) -> List<ExtraCopy> {
   // The proof that no wording comes twice needs this, and the bank could be any at all.
   claim @reserves_every_wording()
 
@@ -20,14 +23,14 @@ pub fn State.reserve_bank_wordings(edit self) -> List<Twin> {
     }
   }
 
-  var twins = List<Twin>()
+  var extras = List<ExtraCopy>()
   ids = @questions.all().keys()
   for done, id in ids {
     invariant every i in 0..done { @reserves_wording_of(ids[i]) }
 
     entry = @questions.get(id) else panic("it was just listed")
     owner = @adopt_wording(id, entry.question.fingerprint())
-    if owner != id and not entry.is_retired { twins.push(Twin { id, original_id: owner }) }
+    if owner != id and not entry.is_retired { extras.push(ExtraCopy { id, original_id: owner }) }
   }
 
   // A wording that staff have replaced may still be on a student's screen.
@@ -39,7 +42,7 @@ pub fn State.reserve_bank_wordings(edit self) -> List<Twin> {
   }
 
   @meet_originals()
-  twins
+  extras
 }
 
 // Reserves a wording for the question, or else makes that a copy of its owner. Returns the owner.

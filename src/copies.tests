@@ -23,13 +23,13 @@ fn start_as_second_release(edit state: State) {
 }
 
 // Starts as main does, in a change that has no caller.
-fn start_up(edit state: State) -> List<Twin> {
+fn start_up(edit state: State) -> List<ExtraCopy> {
   before = copy state
-  twins = state.reserve_bank_wordings()
+  extras = state.join_copies()
   var tx = saved_state.fake_tx("", Moment.epoch(), Role.student.rank)
   saved_state.run_rules(before, state, edit tx)
   expect tx.broken_rule is none
-  twins
+  extras
 }
 
 fn worded(prompt: Prompt, difficulty: Level = 0, skill: Name = "grammar") -> Question {
@@ -80,7 +80,7 @@ test "a wording that an older release reserved stays with its question" {
   expect state.edit_question("q", replaced) succeeds
 }
 
-test "a bank from an older release has its wordings reserved, and its twins named until retired" {
+test "a bank from an older release has its wordings reserved, and its copies named until retired" {
   var state = State {}
   state.set_plan("1", samples.plan())
   sample = samples.question("grammar", 0)
@@ -91,11 +91,11 @@ test "a bank from an older release has its wordings reserved, and its twins name
   }
 
   for _ in 0..2 {
-    expect state.reserve_bank_wordings() == [Twin { id: "b", original_id: "a" }]
+    expect state.join_copies() == [ExtraCopy { id: "b", original_id: "a" }]
   }
 
   state.set_retired("b", true)
-  expect state.reserve_bank_wordings() == []
+  expect state.join_copies() == []
 
   again = Question { ..sample, prompt: "Et toi?" }
   expect state.add_question("d", again) fails error.Error { status: 409, .. }
@@ -106,7 +106,7 @@ test "whoever met a copy, before or after the upgrade, isn't asked the other" {
   var state = with_copies()
   expect sit(edit state, "ann") == ["b"]
   if each(false, true) { start_as_second_release(edit state) }
-  expect start_up(edit state) == [Twin { id: "b", original_id: "a" }]
+  expect start_up(edit state) == [ExtraCopy { id: "b", original_id: "a" }]
   expect sit(edit state, "bo") == ["b"]
   expect sit(edit state, "ann") is none and sit(edit state, "bo") is none
 

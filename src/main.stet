@@ -42,16 +42,16 @@ fn sign_in(request: http.SignInRequest) -> auth.SignIn<Text> {
   members.identify_caller(request, database.members())
 }
 
-fn reserve_wordings() {
-  for twin in database.change(rules.no_caller(), (state, _) => state.reserve_bank_wordings()) {
-    Log.line("question {twin.id} repeats question {twin.original_id}, so staff should retire it")
+fn join_and_log_copies() {
+  for extra in database.change(rules.no_caller(), (state, _) => state.join_copies()) {
+    Log.line("question {extra.id} repeats question {extra.original_id}, so staff should retire it")
   }
 }
 
 // HOSTS lists the names that the server answers to, and DATA is the folder for its data.
 fn main() {
   // No question is asked before the copies in an older bank have been found.
-  claim before http.serve { reserve_wordings returned _ }
+  claim before http.serve { join_and_log_copies returned _ }
 
   system.private_file_modes()  // so that this machine's other users can't read what it saves
   host = settings.host("HOST") else "127.0.0.1"
@@ -67,7 +67,7 @@ fn main() {
   http_config.validate(host)
   with saved_state.Store = database.open() {
     members.add_admin_from_env("ADMIN_NAME", "ADMIN_PASSWORD", database, role: Role.admin.rank)
-    reserve_wordings()
+    join_and_log_copies()
     cores.each(config.core_count(port), _ => {
       http.serve(
         host,

@@ -53,6 +53,10 @@ pub proof fn only_wording_counts(a: Question, b: Question) {
   claim a.fingerprint() == b.fingerprint()
 }
 
+// This decides whether two questions are one, so it drops case, spaces and every joiner, which
+// don't make a question new to a student. `as_shown` in spelling.stet keeps more, to tell choices
+// apart. Fingerprints are saved, so what this returns must never change.
+//
 // I is the capital of both i and the Turkish ı, and İ is the Turkish capital of i, so all four have
 // to count as one letter.
 fn bare_letters(text: Str) -> Text {

@@ -7,7 +7,7 @@ pub fn State.start_attempt(edit self, id: Str, student: Str, now: Moment) -> Att
   claim if succeeds { result.plan == in_force(@plans) }
 
   plan = @plan()
-  unmet = count_by_skill(plan, @candidates_for(student), @originals)
+  unmet = @count_by_skill(plan, @candidates_for(student))
   if not plan.skills.all(skill => (unmet.get(skill.name) else 0) >= skill.minimum) {
     fail error.conflict(
       "there aren't enough questions that you haven't met",
@@ -29,14 +29,10 @@ pub fn State.start_attempt(edit self, id: Str, student: Str, now: Moment) -> Att
 
 // Only one of a question's copies can be asked, so they count once. If they're in different skills
 // of the plan, either skill could use the question up, and so neither can count on it.
-fn count_by_skill(
-  plan: Plan,
-  candidates: [Candidate],
-  originals: store.Table<Text, Text>,
-) -> Map<Name, Int> {
+fn State.count_by_skill(self, plan: Plan, candidates: [Candidate]) -> Map<Name, Int> {
   in_plan = candidates.filter(it => plan.skills.any(skill => skill.name == it.skill))
   var counts = Map<Name, Int>()
-  for _, copies in in_plan.group_by(it => originals.get(it.id) else it.id) {
+  for _, copies in in_plan.group_by(it => @original(it.id)) {
     if copies.all(it => it.skill == copies[0].skill) { counts.increment(copies[0].skill) }
   }
 

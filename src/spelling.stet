@@ -18,7 +18,9 @@ pub fn check_distinct(texts: [Text], what: Literal) {
   }
 }
 
-// Case and word breaks are kept, since a question may be about just those.
+// Case, word breaks and joiners that show are kept, since a question may be about just those.
+// `bare_letters` in question.stet drops them, to find repeated questions. That goes into saved
+// fingerprints, and this isn't saved, so only this can change.
 fn as_shown(text: Str) -> Text {
   visible = without_idle_joiners(unicode.split_where(text, leaves_no_mark).join(""))
   unicode.nfc(unicode.words(visible).join(" "))

@@ -82,7 +82,7 @@ pub State is saved_state.Stored {
     kept_wordings_stay = tx.keeps_rule("a wording never passes to another question", wordings_stay)
     proved require kept_wordings_stay
 
-    // The server's start has no caller, and `reserve_bank_wordings` claims that it forgets nothing.
+    // The server's start has no caller, and `join_copies` claims that it forgets nothing.
     copies_stay = originals.all_changes(before.originals, (_, _, _) => tx.user_id == "")
     kept_copies_stay = tx.keeps_rule("no user changes which questions are copies", copies_stay)
     proved require kept_copies_stay
