@@ -242,7 +242,7 @@ numbers are those of the rules in NOTES.md.
    ended short of a minimum is never suggested.
 
 **Checked at every write:** that a test begins under the plan in force, that a test which staff place
-gives its student their class, and the other named rules in src/state.stet, which are proved too.
+gives its student their class, and the other named rules in src/rules.stet, which are proved too.
 Three things are proved and never checked as the server runs: that every wording is reserved, that no
 wording comes twice, and, from an empty store, that each estimate is its test's own.
 
