@@ -84,15 +84,15 @@ fn list_classes(_: Staff<Text>, request: Request, period: Period) -> Classes {
   Classes { items: database.read(request, state => standing.class_sizes(state, scope)) }
 }
 
-data Batch is Json { placements: List<Placement>, note: Note = "" }
+data NewPlacements is Json { placements: List<Placement>, note: Note = "" }
   where 1 <= placements.size <= 1_000, "needs 1 to 1,000 placements"
 
 data Placed is Json { placed: Int }
 
-fn place_together(caller: Staff<Text>, request: Request, batch: Batch) -> Response {
+fn place_together(caller: Staff<Text>, request: Request, new: NewPlacements) -> Response {
   database.write(request, caller, (state, tx) => {
-    ruling = Ruling { teacher_id: tx.user_id, at: tx.now, note: batch.note }
-    state.place_together(Scope.of(tx.members), batch.placements, ruling)
-    http.json_of(200, Placed { placed: batch.placements.size })
+    ruling = Ruling { teacher_id: tx.user_id, at: tx.now, note: new.note }
+    state.place_together(Scope.of(tx.members), new.placements, ruling)
+    http.json_of(200, Placed { placed: new.placements.size })
   })
 }

@@ -7,7 +7,7 @@
 part of state
 
 pub type Call = show(id: Text) | resume | begin(id: Text, now: Moment) | answer(id: Text, NewAnswer)
-type Outcome = replied(StudentView?) | refused(error.Error)
+type CallResult = replied(StudentView?) | refused(error.Error)
 
 fn reply_to(edit state: State, student: Str, call: Call) -> StudentView? {
   match call {
@@ -18,7 +18,7 @@ fn reply_to(edit state: State, student: Str, call: Call) -> StudentView? {
   }
 }
 
-fn outcome_of(state: State, student: Str, call: Call) -> Outcome {
+fn result_of(state: State, student: Str, call: Call) -> CallResult {
   var draft = copy state
 
   // allow(lost-edit): only the reply is compared
@@ -31,9 +31,9 @@ inline fn goes_unnoticed(
   call: Call,
   change: fn(edit State),
 ) -> ProofOnly<Bool> {
-  before = outcome_of(state, student, call)
+  before = result_of(state, student, call)
   change(edit state)
-  after = outcome_of(state, student, call)
+  after = result_of(state, student, call)
   proof_only(identical(before, after))
 }
 
@@ -203,7 +203,7 @@ pub fn beginning_hides_right_choices(
 
   if not is_rekeyed(state.questions.get(id), other) { return proof_only(true) }
 
-  before = outcome_of(state, student, :begin(test_id, now))
+  before = result_of(state, student, :begin(test_id, now))
   (ids, candidates) = (state.questions.all().keys(), state.candidates_for(student))
   spec was = state.questions.entries()
   state.questions.put(id, other)
@@ -216,7 +216,7 @@ pub fn beginning_hides_right_choices(
   prove identical(ids, ids_after)
   prove identical(candidates, candidates_after)
 
-  after = outcome_of(state, student, :begin(test_id, now))
+  after = result_of(state, student, :begin(test_id, now))
   proof_only(identical(before, after))
 }
 
@@ -232,7 +232,7 @@ pub fn answering_hides_right_choices(
 
   if not is_rekeyed(state.questions.get(id), other) { return proof_only(true) }
 
-  before = outcome_of(state, student, :answer(test_id, new))
+  before = result_of(state, student, :answer(test_id, new))
   (ids, candidates) = (state.questions.all().keys(), state.candidates_for(student))
   spec was = state.questions.entries()
   state.questions.put(id, other)
@@ -245,7 +245,7 @@ pub fn answering_hides_right_choices(
   prove identical(ids, ids_after)
   prove identical(candidates, candidates_after)
 
-  after = outcome_of(state, student, :answer(test_id, new))
+  after = result_of(state, student, :answer(test_id, new))
   proof_only(identical(before, after))
 }
 

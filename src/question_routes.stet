@@ -24,7 +24,7 @@ pub fn add_routes(edit router: http.Router<Text>) {
   })
 }
 
-data QuestionView is Json {
+data BankEntryView is Json {
   id: Text,
   question: Question,
   revision: Int,
@@ -44,7 +44,7 @@ Fit is Json { writes_null = true }
 
 type Tenths = Decimal(1)
 
-fn view(state: State, id: Str) -> QuestionView {
+fn view(state: State, id: Str) -> BankEntryView {
   BankEntry { question, revision, is_retired } = error.found(state.questions.get(id))
   tally = state.tally(id)
   fit = Fit {
@@ -56,11 +56,11 @@ fn view(state: State, id: Str) -> QuestionView {
     suggested_difficulty: tally.suggested_difficulty(question.rating()),
   }
 
-  QuestionView { id, question, revision, is_retired, fit }
+  BankEntryView { id, question, revision, is_retired, fit }
 }
 
 // The questions in use that behave differently from their ratings.
-fn list_misfits(_: Staff<Text>, request: Request, wanted: Wanted) -> Page<QuestionView> {
+fn list_misfits(_: Staff<Text>, request: Request, wanted: Wanted) -> Page<BankEntryView> {
   database.read(request, state => {
     Page.of(state.questions.all().page(wanted.from, wanted.limit, (id, entry) => {
       is_misfit = state.tally(id).verdict(entry.question.rating()).is_misfit()
@@ -69,26 +69,26 @@ fn list_misfits(_: Staff<Text>, request: Request, wanted: Wanted) -> Page<Questi
   })
 }
 
-fn list(_: Staff<Text>, request: Request, wanted: Wanted) -> Page<QuestionView> {
+fn list(_: Staff<Text>, request: Request, wanted: Wanted) -> Page<BankEntryView> {
   database.read(request, state => {
     Page.of(state.questions.all().page(wanted.from, wanted.limit, (id, _) => some(view(state, id))))
   })
 }
 
-fn show(_: Staff<Text>, request: Request, id: Str) -> QuestionView {
+fn show(_: Staff<Text>, request: Request, id: Str) -> BankEntryView {
   database.read(request, state => view(state, id))
 }
 
-data Batch is Json { questions: List<Question> }
+data NewQuestions is Json { questions: List<Question> }
   where 1 <= questions.size <= 1_000, "needs 1 to 1,000 questions"
 
 data Added is Json { ids: List<Text> }
 
-// Adds all of the batch or none of it.
-fn add(caller: Staff<Text>, request: Request, batch: Batch) -> Response {
+// Adds all of the questions or none of them.
+fn add(caller: Staff<Text>, request: Request, new: NewQuestions) -> Response {
   database.write(request, caller, (state, tx) => {
     var ids = List<Text>()
-    for index, question in batch.questions {
+    for index, question in new.questions {
       id = tx.new_id()
       state.add_question(id, question) catch e { fail error.with_field(e, "questions[{index}]") }
       ids.push(id)

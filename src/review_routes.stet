@@ -135,12 +135,12 @@ fn end_early(caller: Staff<Text>, request: Request, id: Str, _: Ending) -> Respo
   })
 }
 
-data Placement is Json { class: Text, note: Note = "" }
+data ChosenClass is Json { class: Text, note: Note = "" }
 
-fn place(caller: Staff<Text>, request: Request, id: Str, placement: Placement) -> Response {
+fn place(caller: Staff<Text>, request: Request, id: Str, chosen: ChosenClass) -> Response {
   database.write(request, caller, (state, tx) => {
-    ruling = Ruling { teacher_id: tx.user_id, at: tx.now, note: placement.note }
-    http.json_of(200, summary(tx.members, id, state.place(id, placement.class, ruling)))
+    ruling = Ruling { teacher_id: tx.user_id, at: tx.now, note: chosen.note }
+    http.json_of(200, summary(tx.members, id, state.place(id, chosen.class, ruling)))
   })
 }
 

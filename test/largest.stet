@@ -3,7 +3,9 @@
 import exec
 import json { Json }
 import web
-import ./school { Answer, Batch, Plan, Progress, Question, Rows, Skill, logged_in, login, start }
+import ./school {
+  Answer, NewQuestions, Plan, Progress, Question, Rows, Skill, logged_in, login, start,
+}
 
 const bank_size = 10_000
 const batch_size = 125
@@ -33,11 +35,11 @@ fn fill_bank(head: web.Client) {
 
   _ = head.request("/plan", web.Request { method: "PUT", body: :json(json.encode(plan)) })
   for first in 0..bank_size by batch_size {
-    batch = Batch { questions: List.filled_by(batch_size, i => longest_question(first + i)) }
+    batch = NewQuestions { questions: List.filled_by(batch_size, i => longest_question(first + i)) }
     _ = head.post("/questions", :json(json.encode(batch)))
   }
 
-  one_more = json.encode(Batch { questions: [longest_question(bank_size)] })
+  one_more = json.encode(NewQuestions { questions: [longest_question(bank_size)] })
   sent = head.send("/questions", web.Request { method: "POST", body: :json(one_more) })
   is_refused = sent is :response(response) and response.status == 409
   if not is_refused { panic("a full bank didn't refuse another question") }

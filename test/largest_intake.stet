@@ -3,7 +3,9 @@ import exec
 import json { Json }
 import tasks
 import web
-import ./school { Answer, Batch, Plan, Progress, Question, Rows, Skill, logged_in, login, start }
+import ./school {
+  Answer, NewQuestions, Plan, Progress, Question, Rows, Skill, logged_in, login, start,
+}
 
 const student_count = 1_000
 const tests_each = 10
@@ -33,7 +35,7 @@ fn open_school(head: web.Client) {
     difficulty: 0,
   })
 
-  _ = head.post("/questions", :json(json.encode(Batch { questions })))
+  _ = head.post("/questions", :json(json.encode(NewQuestions { questions })))
 }
 
 fn enroll_and_sit(head: web.Client, number: Int) {

@@ -14,7 +14,7 @@ pub data Plan is Json {
 }
 
 pub data Question { skill: Text, prompt: Text, choices: List<Text>, answer: Int, difficulty: Int }
-pub data Batch is Json { questions: List<Question> }
+pub data NewQuestions is Json { questions: List<Question> }
 data Login is Json { name: Text, password: Text }
 data Session is Json { token: Text }
 pub data Row is Json { id: Text }
