@@ -189,6 +189,34 @@ fn is_rekeyed(stored: BankEntry?, other: BankEntry) -> Bool {
     and differ_only_in_key(entry.question, other.question)
 }
 
+// Replaces a question by one that has another right choice. It's inline, so that its steps are part
+// of each caller's proof.
+inline fn rekeying_goes_unnoticed(
+  edit state: State,
+  student: Text,
+  call: Call,
+  id: Text,
+  other: BankEntry,
+) -> ProofOnly<Bool> {
+  if not is_rekeyed(state.questions.get(id), other) { return proof_only(true) }
+
+  before = result_of(state, student, call)
+  (ids, candidates) = (state.questions.all().keys(), state.candidates_for(student))
+  spec was = state.questions.entries()
+  state.questions.put(id, other)
+  (ids_after, candidates_after) = (state.questions.all().keys(), state.candidates_for(student))
+
+  // The bank has the same ids, so the student has the same candidates.
+  spec entries = state.questions.entries()
+  prove was.size == entries.size
+  prove every i in 0..was.size { was[i].0 == entries[i].0 }
+  prove identical(ids, ids_after)
+  prove identical(candidates, candidates_after)
+
+  after = result_of(state, student, call)
+  proof_only(identical(before, after))
+}
+
 // The two calls that choose a question don't depend on any right choice in the bank, even of the
 // question that they show. An answer is marked by the test's own copy of its question.
 pub fn beginning_hides_right_choices(
@@ -201,23 +229,7 @@ pub fn beginning_hides_right_choices(
 ) -> ProofOnly<Bool> fails nothing {
   claim result
 
-  if not is_rekeyed(state.questions.get(id), other) { return proof_only(true) }
-
-  before = result_of(state, student, :begin(test_id, now))
-  (ids, candidates) = (state.questions.all().keys(), state.candidates_for(student))
-  spec was = state.questions.entries()
-  state.questions.put(id, other)
-  (ids_after, candidates_after) = (state.questions.all().keys(), state.candidates_for(student))
-
-  // The bank has the same ids, so the student has the same candidates.
-  spec entries = state.questions.entries()
-  prove was.size == entries.size
-  prove every i in 0..was.size { was[i].0 == entries[i].0 }
-  prove identical(ids, ids_after)
-  prove identical(candidates, candidates_after)
-
-  after = result_of(state, student, :begin(test_id, now))
-  proof_only(identical(before, after))
+  rekeying_goes_unnoticed(edit state, student, :begin(test_id, now), id, other)
 }
 
 pub fn answering_hides_right_choices(
@@ -230,23 +242,7 @@ pub fn answering_hides_right_choices(
 ) -> ProofOnly<Bool> fails nothing {
   claim result
 
-  if not is_rekeyed(state.questions.get(id), other) { return proof_only(true) }
-
-  before = result_of(state, student, :answer(test_id, new))
-  (ids, candidates) = (state.questions.all().keys(), state.candidates_for(student))
-  spec was = state.questions.entries()
-  state.questions.put(id, other)
-  (ids_after, candidates_after) = (state.questions.all().keys(), state.candidates_for(student))
-
-  // The bank has the same ids, so the student has the same candidates.
-  spec entries = state.questions.entries()
-  prove was.size == entries.size
-  prove every i in 0..was.size { was[i].0 == entries[i].0 }
-  prove identical(ids, ids_after)
-  prove identical(candidates, candidates_after)
-
-  after = result_of(state, student, :answer(test_id, new))
-  proof_only(identical(before, after))
+  rekeying_goes_unnoticed(edit state, student, :answer(test_id, new), id, other)
 }
 
 // Showing and resuming a test don't depend on the bank at all.
