@@ -1,6 +1,7 @@
 // One student's sitting of the test, from its first question to its outcome.
 import error
 import json { Json }
+import server/saved_state { Tx }
 import server/store
 import ./ability { Belief, Estimate, Outcome, Rating }
 import ./plan { Logits, Name, Plan }
@@ -25,6 +26,11 @@ pub type Shortfall = reached_max_questions | no_questions_left | minimum_not_met
 
 pub type Note = Text where it.size <= 2_000
 pub data Ruling { teacher_id: Text, at: Moment, note: Note }
+
+// A ruling is in the name of whoever makes the change, and at its time.
+pub fn Ruling.made_in(tx: Tx, note: Note) -> Ruling {
+  Ruling { teacher_id: tx.user_id, at: tx.now, note }
+}
 
 // A class is a position in the plan's list.
 pub type Status =

@@ -5,7 +5,7 @@ import server/verbs { Verbs }
 import ./ability { Percent }
 import ./attempt { Note, Ruling }
 import ./paging { Page, Wanted }
-import ./review_routes { Summary, summaries }
+import ./staff_replies { Summary, summaries }
 import ./standing { ClassSize, Scope }
 import ./state { database, Placement }
 
@@ -91,7 +91,7 @@ data Placed is Json { placed: Int }
 
 fn place_together(caller: Staff<Text>, request: Request, new: NewPlacements) -> Response {
   database.write(request, caller, (state, tx) => {
-    ruling = Ruling { teacher_id: tx.user_id, at: tx.now, note: new.note }
+    ruling = Ruling.made_in(tx, new.note)
     state.place_together(Scope.of(tx.members), new.placements, ruling)
     http.json_of(200, Placed { placed: new.placements.size })
   })

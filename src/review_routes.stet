@@ -2,12 +2,11 @@
 import error
 import json { Json }
 import server/http { Request, Response, Staff }
-import server/members
-import server/store
 import server/verbs { Verbs }
-import ./attempt { Attempt, Note, Progress, Ruling, Shortfall }
+import ./attempt { Attempt, Note, Ruling }
 import ./paging { Page, Wanted }
 import ./plan { Logits }
+import ./staff_replies { Summary, summaries, summary }
 import ./state { database }
 
 pub fn add_routes(edit router: http.Router<Text>) {
@@ -18,58 +17,6 @@ pub fn add_routes(edit router: http.Router<Text>) {
   router.write("POST /tests/:id/ending", end_early)
   router.write("POST /tests/:id/placement", place)
   router.write("POST /tests/:id/cancellation", cancel)
-}
-
-pub data Summary {
-  id: Text,
-  student_id: Text,
-  student_name: Text,
-  started: Moment,
-  status: Progress,
-  class: Text?,
-  shortfall: Shortfall?,
-  ruling: Ruling?,
-  is_close_call: Bool,
-  level: Logits,
-  uncertainty: Logits,
-  chances: List<Chance>,
-  skills: List<SkillScore>,
-}
-
-pub Summary is Json { writes_null = true }
-
-pub data Chance { class: Text, percent: Int }
-pub data SkillScore { skill: Text, minimum: Int, answered: Int, right: Int }
-
-fn summary(people: members.Members, id: Str, attempt: Attempt) -> Summary {
-  student = people.get(attempt.student) else panic("accounts are never removed")
-  Summary {
-    id,
-    student_id: student.id,
-    student_name: student.name,
-    started: attempt.started,
-    status: attempt.status.progress(),
-    class: attempt.class_name(),
-    shortfall: if attempt.status is :needs_teacher(shortfall) { shortfall } else { none },
-    ruling: attempt.status.ruling(),
-    is_close_call: attempt.is_close_call(),
-    level: attempt.estimate.level,
-    uncertainty: attempt.estimate.uncertainty,
-    chances: List.filled_by(attempt.plan.classes.size, i => {
-      Chance { class: attempt.plan.classes[i], percent: attempt.estimate.class_percents[i] }
-    }),
-    skills: attempt.plan.skills.map(skill => {
-      answers = attempt.answers.filter(answer => answer.skill == skill.name)
-      right = answers.count(answer => answer.outcome.is_right)
-      SkillScore { skill: skill.name, minimum: skill.minimum, answered: answers.size, right }
-    }),
-  }
-}
-
-// Accounts are looked up after the tests were read, so that every student is among them.
-pub fn summaries(page: store.Page<(Text, Attempt)>) -> Page<Summary> {
-  people = database.members()
-  Page { items: page.items.map(((id, attempt)) => summary(people, id, attempt)), next: page.next }
 }
 
 fn row(id: Str, attempt: Attempt) -> (Text, Attempt)? { (id, attempt) }
@@ -139,7 +86,7 @@ data ChosenClass is Json { class: Text, note: Note = "" }
 
 fn place(caller: Staff<Text>, request: Request, id: Str, chosen: ChosenClass) -> Response {
   database.write(request, caller, (state, tx) => {
-    ruling = Ruling { teacher_id: tx.user_id, at: tx.now, note: chosen.note }
+    ruling = Ruling.made_in(tx, chosen.note)
     http.json_of(200, summary(tx.members, id, state.place(id, chosen.class, ruling)))
   })
 }
@@ -148,7 +95,7 @@ data Cancellation is Json { note: Note = "" }
 
 fn cancel(caller: Staff<Text>, request: Request, id: Str, cancellation: Cancellation) -> Response {
   database.write(request, caller, (state, tx) => {
-    ruling = Ruling { teacher_id: tx.user_id, at: tx.now, note: cancellation.note }
+    ruling = Ruling.made_in(tx, cancellation.note)
     http.json_of(200, summary(tx.members, id, state.cancel(id, ruling)))
   })
 }
