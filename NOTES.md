@@ -21,8 +21,6 @@
 - A question counts as met once it's shown, even if its test is then ended or canceled. Resuming a test
   shows the unanswered question again.
 - A wording can't be added again, even after its question is reworded or retired.
-- A question or plan that was saved with a control character can't be sent again, even unchanged, until
-  that's taken out. Nor can a question be added to a skill whose name has one.
 - An edited question is still the same question, and its statistics start afresh.
 - Skills that are short of their minimum go first. Otherwise the skill with the fewest questions does.
 - A question is suitable if it reveals at least half as much as its skill's best. If all the suitable
@@ -37,16 +35,15 @@
 
 ### Tests
 - A test keeps the plan that it began under, and the question on screen stays as it was shown.
-- A test doesn't begin unless the student has enough unmet questions for every minimum. Copies of a
-  question count once, and not at all if they're in different skills of the plan.
+- A test doesn't begin unless the student has enough unmet questions for every minimum.
 - A student may retake the test as often as they have such questions, and so can read nearly the whole
   bank. A retake starts from no estimate.
 - A test misses a minimum only if staff end it early, or if during it they retire questions or move them
-  to another skill, or an upgrade finds copies. It's marked for a teacher, who can only cancel it and
-  ask for a retake.
+  to another skill, apart from the case in README.md's "Upgrading". It's marked for a teacher, who can
+  only cancel it and ask for a retake.
 - Staff can cancel any test, and it then gives no class. Neither that nor an ending can be undone, and
   a test doesn't show who ended it.
-- A test keeps only its latest ruling, and any ruling takes it off the close calls.
+- A test keeps only its latest ruling.
 - Tests are older or newer by the order in which they began, even if the clock was set back between
   them. `since` goes by each test's own `started`.
 
