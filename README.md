@@ -21,7 +21,8 @@ Build the service, and start it with a name and a password for its admin:
     stet build
     ADMIN_NAME=head ADMIN_PASSWORD='a long password' tmp/main
 
-It listens on 127.0.0.1:8080 and keeps its data in data/. The variables HOST, PORT and DATA change those.
+It listens on 127.0.0.1:8080 and keeps its data in data/. The variables HOST, PORT and DATA
+change those.
 
 This example takes a new school as far as its first class list. Run it in another shell. It needs
 python3 and curl 7.82 or later, and begins with three helpers:
@@ -362,7 +363,8 @@ Only tested:
 
 - The most revealing question is chosen, skills take turns, and overused questions rest.
 - The right questions are misfits. That's tried on simulated intakes of weak, middling and strong
-  students. The one in 400 is also added up exactly, for students whose chances are as the model predicts.
+  students. The one in 400 is also added up exactly, for students whose chances are as the model
+  predicts.
 - Choices, classes and skills that look the same are refused, and so are control characters.
 - The replies say what this page says that they do.
 
