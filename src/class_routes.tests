@@ -25,7 +25,7 @@ data School { head: TestClient, ann: Student, bo: Student, cy: Student }
 
 // Ann's chances are 9, 29 and 61, Bo's are 41, 41 and 16, and Cy's are 71, 25 and 2.
 fn with_three_waiting(scene: fn(School)) {
-  with_grammar_school(two_question_plan(), head => {
+  with_grammar_school(two_question_plan(), bank_size: 10, head => {
     scene(School {
       head,
       ann: newcomer(head, "ann", [right, right]),

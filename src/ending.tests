@@ -15,7 +15,7 @@ data School { head: TestClient, tom: TestClient, ann: TestClient, id: Text, left
 
 // Ann has got three right, and has left with the fourth on screen. Tom is a teacher.
 fn with_test_left(scene: fn(School)) {
-  with_grammar_school(head => {
+  with_grammar_school(bank_size: 20, head => {
     (tom, ann) = (enrolled(head, "tom", "teacher"), enrolled(head, "ann"))
     sitting = take_test(ann, [right; 3])
     scene(School { head, tom, ann, id: sitting.id, left: sitting.last })

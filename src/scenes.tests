@@ -50,11 +50,15 @@ pub fn stocked_school(per_skill: Int = 50, plan: Plan = samples.plan()) -> TestC
   head
 }
 
-// Runs a school whose bank has forty grammar questions, all rated 0. The scene is given the admin.
-pub fn with_grammar_school(plan: Plan = samples.grammar_plan(), scene: fn(TestClient)) {
+// Runs a school whose questions are all grammar, and all rated 0. The scene is given the admin.
+pub fn with_grammar_school(
+  plan: Plan = samples.grammar_plan(),
+  bank_size: Int = 40,
+  scene: fn(TestClient),
+) {
   with_server(() => {
     head = school(plan)
-    questions = List.filled_by(40, number => samples.question("grammar", 0, number))
+    questions = List.filled_by(bank_size, number => samples.question("grammar", 0, number))
     expect upload(head, questions).status() == 201
     scene(head)
   })
